@@ -1,0 +1,3 @@
+# Formula and rollup fields
+
+An HTTP service where administrators add formula fields that reach across linked records.

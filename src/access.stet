@@ -1,0 +1,13 @@
+// Who may do what. Everyone who's signed in shares all the records, so a role is all that matters.
+import server/http
+
+// Each role may do all that the lower ones may. The owner is the account that's named at startup,
+// and is the only one who can remove an administrator.
+pub table Role  | rank: Int {
+  viewer        | 0
+  editor        | 1
+  administrator | 2
+  owner         | 3
+}
+
+pub type Administrator = http.Staff<Text>
