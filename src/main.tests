@@ -65,3 +65,28 @@ test "a member can replace the password that they were given" {
     expect anonymous().post("/login", `{"name":"vi","password":"my own words"}`).status() == 200
   })
 }
+
+test "an administrator defines fields, which a viewer can list" {
+  with_server(() => {
+    (owner, vi) = (log_in("owner"), member_in_role("vi", :viewer))
+    _ = owner.post("/types", `{"name":"order"}`)
+    for _ in 0..2 {
+      expect owner.put("/types/order/fields/due", `{"kind":"date"}`).status() == 200
+    }
+
+    expect owner.put("/types/order/fields/replaces", `{"kind":"link","to":"order"}`).status() == 200
+
+    expect vi.put("/types/order/fields/x", `{"kind":"date"}`).status() == 403
+    expect owner.put("/types/order/fields/due", `{"kind":"text"}`).status() == 409
+    expect owner.put("/types/shop/fields/x", `{"kind":"date"}`).status() == 404
+    expect owner.put("/types/order/fields/not", `{"kind":"date"}`).status() == 400
+    for bad in [`{"kind":"link"}`, `{"kind":"link","to":"shop"}`, `{"kind":"text","to":"order"}`] {
+      expect owner.put("/types/order/fields/x", bad).text_at("error") == "bad_definition"
+    }
+
+    fields = `{"due":{"kind":"date"},"replaces":{"kind":"link","to":"order"}}`
+    expect vi.get("/types/order").json_at("fields") == fields
+    expect vi.get("/types").json_at("items.0.fields") == fields
+    expect vi.get("/types/shop").status() == 404
+  })
+}

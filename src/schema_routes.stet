@@ -1,22 +1,92 @@
-// The routes by which administrators define record types.
-import error
+// The routes that show and define record types and their fields.
 import json { Json }
-import server/http { Created, Reply, Request, Response }
+import server/http { Created, Reply, Request, Response, SignedIn }
 import server/verbs { Verbs }
 import ./access { Administrator }
-import ./state { database, Name, RecordType }
+import ./names { FieldId, Name }
+import ./paging { Page, Wanted }
+import ./refusal { Refusal, answer }
+import ./schema
+import ./state { database, Field, State }
+import ./value { Kind }
 
-pub fn add_routes(edit router: http.Router<Text>) { router.write("POST /types", add_type) }
+pub fn add_routes(edit router: http.Router<Text>) {
+  router.read("GET /types", list_types)
+  router.read("GET /types/:type_name", show_type)
+  router.write("POST /types", add_type)
+  router.write("PUT /types/:type_name/fields/:field", define_field)
+}
+
+type KindName = number | text | date | boolean | link
+
+// A field, as it's sent in either direction. `to` is the type that a link leads to.
+data Definition is Json { kind: KindName, to: Text? = none }
+
+fn Definition.of(field: Field) -> Definition {
+  match field.kind {
+    :number => Definition { kind: :number }
+    :text => Definition { kind: :text }
+    :date => Definition { kind: :date }
+    :boolean => Definition { kind: :boolean }
+    :link(target) => Definition { kind: :link, to: target }
+  }
+}
+
+fn Definition.field_kind(self) -> Kind {
+  match (@kind, @to) {
+    (:number, none) => :number
+    (:text, none) => :text
+    (:date, none) => :date
+    (:boolean, none) => :boolean
+    (:link, some(target)) => :link(target)
+    else => fail Refusal(:bad_definition, `a link needs "to", and no other kind has it`)
+  }
+}
+
+data TypeView is Json { name: Text, fields: Map<Text, Definition> }
+
+fn TypeView.of(state: State, name: Str) -> TypeView {
+  fields = Map.of(state.fields_of(name), ((id, field)) => (id.name, Definition.of(field)))
+  TypeView { name, fields }
+}
+
+fn list_types(_: SignedIn<Text>, request: Request, wanted: Wanted) -> Page<TypeView> {
+  database.read(request, state => {
+    page = state.types.all().page<TypeView>(
+      wanted.from,
+      wanted.limit,
+      (name, _) => TypeView.of(state, name),
+    )
+    Page { items: page.items, next: page.next }
+  })
+}
+
+fn show_type(_: SignedIn<Text>, request: Request, type_name: Str) -> Response {
+  database.read(request, state => answer(() => {
+    schema.check_type_exists(state, type_name)
+    http.json_of(200, TypeView.of(state, type_name))
+  }))
+}
 
 data NewType is Json { name: Name }
 
 fn add_type(caller: Administrator, request: Request, new: NewType) -> Response {
-  database.write(request, caller, (state, _) => {
-    if state.types.has(new.name) {
-      fail error.conflict("that type already exists", code: "taken")
-    }
+  database.write(request, caller, (state, _) => answer(() => {
+    schema.add_type(edit state, new.name)
+    Created(TypeView.of(state, new.name)).respond()
+  }))
+}
 
-    state.types.insert(new.name, RecordType {})
-    Created(new).respond()
-  })
+fn define_field(
+  caller: Administrator,
+  request: Request,
+  type_name: Str,
+  field: Str,
+  definition: Definition,
+) -> Response {
+  database.write(request, caller, (state, _) => answer(() => {
+    name = Name.of(field) else fail Refusal(:bad_definition, "a formula couldn't spell that name")
+    schema.define_plain(edit state, FieldId { type_name, name }, definition.field_kind())
+    http.json_of(200, definition)
+  }))
 }

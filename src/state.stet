@@ -2,36 +2,56 @@
 import server/saved_state { Tx }
 import server/store
 import ./access { Role }
-
-pub const name_start = ascii_set_where(c => c is 'a'..='z')
-pub const name_letters = ascii_set_where(c => c is 'a'..='z' | '0'..='9' | '_')
-
-fn is_name(text: Str) -> Bool {
-  1 <= text.size <= 64 and name_start.has(text[0]) and text.skip(0, name_letters) == text.size
-}
-
-// The name of a record type or a field, as a formula spells it.
-pub type Name = Text where is_name(it), "must be 1 to 64 of a-z, 0-9 and _, starting with a letter"
+import ./names { FieldId }
+import ./value { Kind }
 
 pub data RecordType {}
+pub data Field { kind: Kind }
 
-pub type State { pub types: store.Table<Text, RecordType> = store.Table() }
+pub type State {
+  pub types: store.Table<Text, RecordType> = store.Table(),
+  pub fields: store.Table<(Text, Text), Field> = store.Table(),  // by type and name
+}
+
 pub State is store.Tables
 
 pub const database = saved_state.Database<State>.new()
+
+pub fn State.fields_of(self, type_name: Str) -> List<(FieldId, Field)> {
+  @fields.all().under(type_name).map(row => (FieldId { type_name, name: row.key().1 }, row.value()))
+}
 
 pub State is saved_state.Stored {
   keeps_members = true
 
   fn rules(before: State, after: State, edit tx: Tx) {
     // A new table won't compile until it's listed here.
-    State { types } = after
+    State { types, fields } = after
 
-    by_administrator =
-      types.all_changes(before.types, (_, _, _) => tx.role >= Role.administrator.rank)
+    is_administrator = tx.role >= Role.administrator.rank
+    by_administrator = types.all_changes(before.types, (_, _, _) => is_administrator)
+      and fields.all_changes(before.fields, (_, _, _) => is_administrator)
     tx.guard_rule("only administrators change types and fields", by_administrator)
 
-    within_quota = types.size() <= 200
-    tx.guard_rule("there are at most 200 types", within_quota, message: "There are too many types.")
+    kind_is_kept = fields.all_changes(before.fields, (_, was, now) => {
+      was is none or now is none or was?.kind == now?.kind
+    })
+
+    tx.guard_rule("a field keeps its kind", kind_is_kept)
+
+    tx.guard_rule(
+      "there are at most 200 types",
+      types.size() <= 200,
+      message: "There can be at most 200 types.",
+    )
+    few_fields = fields.all_changes(
+      before.fields,
+      ((type_name, _), _, _) => fields.count_under(type_name) <= 200,
+    )
+    tx.guard_rule(
+      "a type has at most 200 fields",
+      few_fields,
+      message: "A type can have at most 200 fields.",
+    )
   }
 }

@@ -1,17 +1,22 @@
 // These tests break each rule in `State.rules` on purpose. The routes never do, so nothing else
 // would notice if a rule were weakened or removed.
 
+const note: (Text, Text) = ("order", "note")
+
 // Returns whether the rules let someone in this role make the edit.
 fn is_allowed(role: Role, make_edit: fn(edit State)) -> Bool {
   var before = State {}
   before.types.put("order", RecordType {})
+  before.fields.put(note, Field { kind: :text })
   var after = copy before, tx = saved_state.fake_tx("ann", Moment.epoch(), role: role.rank)
   make_edit(edit after)
   saved_state.run_rules(before, after, edit tx)
   tx.broken_rule is none
 }
 
-test "only administrators change types" {
+test "only administrators change types and fields" {
+  expect is_allowed(:administrator, state => state.fields.remove(note))
+  expect not is_allowed(:editor, state => state.fields.remove(note))
   expect is_allowed(:administrator, state => state.types.remove("order"))
   expect not is_allowed(:editor, state => state.types.remove("order"))
 }
@@ -21,4 +26,15 @@ test "there are at most 200 types" {
   expect (count == 200) == is_allowed(:administrator, state => {
     for i in 1..count { state.types.put("t{i}", RecordType {}) }
   })
+}
+
+test "a type has at most 200 fields" {
+  count = each(200, 201)
+  expect (count == 200) == is_allowed(:administrator, state => {
+    for i in 1..count { state.fields.put(("order", "f{i}"), Field { kind: :text }) }
+  })
+}
+
+test "a field keeps its kind" {
+  expect not is_allowed(:administrator, state => state.fields.put(note, Field { kind: :date }))
 }

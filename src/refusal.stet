@@ -1,0 +1,20 @@
+// Why a request is turned down. Unlike an `error.Error`, a refusal may quote what the caller wrote,
+// because it's sent to them and never logged.
+import json { Json }
+import server/http { Response }
+
+pub table Reason | status: u16 {
+  not_found      | 404
+  taken          | 409
+  bad_definition | 400
+}
+
+pub data Refusal { reason: Reason, message: Text }
+pub Refusal is Json { reason as "error" }
+
+pub fn Refusal.new(reason: Reason, take message: Text) -> Refusal { Refusal { reason, message } }
+
+// Turns a refusal into its response. The store discards the edits of a change that responds so.
+pub fn answer(handle: fn() -> Response fails Refusal) -> Response {
+  handle() catch refusal { http.json(refusal.reason.status, json.encode(refusal)) }
+}
