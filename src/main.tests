@@ -1,6 +1,6 @@
 // These tests run the real server on a simulated network, disk and clock.
 import json
-import server/scenarios { TestClient, anonymous, as_user, kill, start }
+import server/scenarios { Reply, TestClient, anonymous, as_user, kill, start }
 
 with scenarios
 
@@ -88,5 +88,96 @@ test "an administrator defines fields, which a viewer can list" {
     expect vi.get("/types/order").json_at("fields") == fields
     expect vi.get("/types").json_at("items.0.fields") == fields
     expect vi.get("/types/shop").status() == 404
+  })
+}
+
+fn define(admin: TestClient, type_name: Str, field: Str, definition: Str) {
+  expect admin.put("/types/{type_name}/fields/{field}", definition).status() == 200
+}
+
+// Defines customers, their orders and the orders' lines, and returns the owner.
+fn open_shop() -> TestClient {
+  owner = log_in("owner")
+  for name in ["customer", "order", "line"] { _ = owner.post("/types", `{"name":"` + name + `"}`) }
+  define(owner, "customer", "name", `{"kind":"text"}`)
+  define(owner, "order", "customer", `{"kind":"link","to":"customer"}`)
+  define(owner, "order", "placed", `{"kind":"date"}`)
+  define(owner, "order", "paid", `{"kind":"boolean"}`)
+  define(owner, "line", "order", `{"kind":"link","to":"order"}`)
+  define(owner, "line", "price", `{"kind":"number"}`)
+  define(owner, "line", "quantity", `{"kind":"number"}`)
+  owner
+}
+
+// `members` is JSON without its braces, and with ' for each ".
+fn values(members: Str) -> Text { `{"values":{` + members.replace("'", "\"") + `}}` }
+
+// Returns the new record's id.
+fn add(editor: TestClient, type_name: Str, members: Str) -> Text {
+  editor.post("/types/{type_name}/records", values(members)).text_at("id")
+}
+
+// Returns a line such as `line.price: "1" to "2"` for each change.
+fn changes_in(reply: Reply) -> List<Text> {
+  List.filled_by(Size(reply.int_at("changes.size")), i => {
+    field = "{reply.text_at("changes.{i}.type")}.{reply.text_at("changes.{i}.field")}"
+    "{field}: {reply.json_at("changes.{i}.was")} to {reply.json_at("changes.{i}.now")}"
+  })
+}
+
+test "an editor changes plain values and is told which changed, and a viewer only reads" {
+  with_server(() => {
+    _ = open_shop()
+    (ed, vi) = (member_in_role("ed", :editor), member_in_role("vi", :viewer))
+    line = "/types/line/records/{add(ed, "line", "'price':123456789012345678.10,'quantity':'2'")}"
+    expect vi.get(line).json_at("values")
+      == `{"order":null,"price":"123456789012345678.1","quantity":"2"}`
+    expect changes_in(ed.patch(line, values("'price':null,'quantity':2.0")))
+      == [`line.price: "123456789012345678.1" to null`]
+
+    expect vi.patch(line, values("'price':1")).status() == 403 and vi.delete(line).status() == 403
+    expect vi.post("/types/line/records", values("")).status() == 403
+    expect anonymous().get(line).status() == 401
+
+    _ = add(ed, "line", "")
+    next = vi.get("/types/line/records?limit=1").text_at("next")
+    expect vi.get("/types/line/records?from={next}").int_at("items.size") == 1
+    expect changes_in(ed.delete(line)) == [`line.quantity: "2" to null`]
+    expect vi.get(line).status() == 404 and ed.patch(line, values("")).status() == 404
+  })
+}
+
+test "an edit with one bad value saves none" {
+  with_server(() => {
+    owner = open_shop()
+    id = add(owner, "order", "'placed':'2027-01-31'")
+    for bad in ["'placed':'2027-02-30'", "'placed':5", "'colour':1", "'customer':'{id}'"] {
+      expect owner.patch("/types/order/records/{id}", values("'paid':true,{bad}")).text_at("error")
+        == "bad_value"
+    }
+
+    expect owner.get("/types/order/records/{id}").json_at("values")
+      == `{"customer":null,"paid":null,"placed":"2027-01-31"}`
+    for bad in ["'price':0.0000000000001", "'price':1e18", "'order':'{"x".repeat(50_000)}'"] {
+      expect owner.post("/types/line/records", values(bad)).status() == 400
+    }
+
+    expect owner.post("/types/customer/records", values("'name':'{"x".repeat(10_001)}'")).status()
+      == 400
+    expect owner.get("/types/line/records").int_at("items.size") == 0
+  })
+}
+
+test "a record can't be deleted while another links to it" {
+  with_server(() => {
+    owner = open_shop()
+    define(owner, "order", "replaces", `{"kind":"link","to":"order"}`)
+    order = add(owner, "order", "")
+    line = add(owner, "line", "'order':'{order}'")
+    expect owner.patch("/types/order/records/{order}", values("'replaces':'{order}'")).status()
+      == 200
+    expect owner.delete("/types/order/records/{order}").text_at("error") == "in_use"
+    expect owner.delete("/types/line/records/{line}").status() == 200
+    expect owner.delete("/types/order/records/{order}").status() == 200
   })
 }

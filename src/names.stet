@@ -23,3 +23,7 @@ pub fn FieldId.key(self) -> (Text, Text) { (@type_name, @name) }
 pub FieldId is Shown {
   fn text(self) -> Text { "{@type_name}.{@name}" }
 }
+
+pub data RecordId { type_name: Text, id: Text }
+
+pub fn RecordId.key(self) -> (Text, Text) { (@type_name, @id) }

@@ -6,7 +6,9 @@ import server/http { Response }
 pub table Reason | status: u16 {
   not_found      | 404
   taken          | 409
+  in_use         | 409
   bad_definition | 400
+  bad_value      | 400
 }
 
 pub data Refusal { reason: Reason, message: Text }

@@ -2,15 +2,35 @@
 import server/saved_state { Tx }
 import server/store
 import ./access { Role }
-import ./names { FieldId }
-import ./value { Kind }
+import ./names { FieldId, RecordId }
+import ./value { Kind, Value }
 
 pub data RecordType {}
 pub data Field { kind: Kind }
+pub data Record {}
+
+// The value of one field of one record. A blank one isn't stored.
+pub data Cell { value: Value, entry: Entry? = none }
+
+// Which member typed a value, and when.
+pub data Entry { by: Text, at: Moment }
+
+pub type CellKey = (Text, Text, Text)  // the type, the field and the record's id
+
+// `links` finds a link by its type, its field and the id that it leads to.
+pub data CellIndexes { links: store.Index<(Text, Text, Text)> }
+
+pub CellIndexes is store.Indexes<CellKey, Cell> {
+  fn add_keys(edit self, key: CellKey, cell: Cell) {
+    if cell.value is :link(target) { @links.add((key.0, key.1, target.id)) }
+  }
+}
 
 pub type State {
   pub types: store.Table<Text, RecordType> = store.Table(),
-  pub fields: store.Table<(Text, Text), Field> = store.Table(),  // by type and name
+  pub fields: store.Table<(Text, Text), Field> = store.Table(),    // by type and name
+  pub records: store.Table<(Text, Text), Record> = store.Table(),  // by type and id
+  pub cells: store.Table<CellKey, Cell, store.InMemory, CellIndexes> = store.Table(),
 }
 
 pub State is store.Tables
@@ -21,37 +41,96 @@ pub fn State.fields_of(self, type_name: Str) -> List<(FieldId, Field)> {
   @fields.all().under(type_name).map(row => (FieldId { type_name, name: row.key().1 }, row.value()))
 }
 
+// Returns the fields, of any type, that link to this one.
+pub fn State.links_to(self, type_name: Str) -> List<FieldId> {
+  @fields.all().filter_map(row => {
+    if row.value().kind != :link(type_name) { return none }
+    FieldId { type_name: row.key().0, name: row.key().1 }
+  })
+}
+
+pub fn State.value(self, record: RecordId, field: Str) -> Value {
+  @cells.get((record.type_name, field, record.id))?.value else :blank
+}
+
+// Returns the records whose `link` leads to `parent`, in the order of their ids.
+pub fn State.children(self, parent: RecordId, link: FieldId) -> List<RecordId> {
+  @cells
+    .all_with_key(it => it.links, (link.type_name, link.name, parent.id))
+    .map(row => RecordId { type_name: link.type_name, id: row.key().2 })
+}
+
+pub data Change { record: RecordId, field: Text, was: Value, now: Value }
+
+// Does nothing, and returns none, if the cell has that value already.
+pub fn State.set_cell(edit self, record: RecordId, field: Str, take cell: Cell) -> Change? {
+  was = @value(record, field)
+  if was == cell.value { return none }
+  change = Change { record, field, was, now: cell.value }
+  key: CellKey = (record.type_name, field, record.id)
+  if cell.value is :blank { @cells.remove(key) } else { @cells.put(key, cell) }
+  change
+}
+
 pub State is saved_state.Stored {
   keeps_members = true
 
   fn rules(before: State, after: State, edit tx: Tx) {
-    // A new table won't compile until it's listed here.
-    State { types, fields } = after
+    // A new table won't compile until it's listed here, and should get rules of its own.
+    State { types: _, fields: _, records: _, cells: _ } = after
 
-    is_administrator = tx.role >= Role.administrator.rank
-    by_administrator = types.all_changes(before.types, (_, _, _) => is_administrator)
-      and fields.all_changes(before.fields, (_, _, _) => is_administrator)
-    tx.guard_rule("only administrators change types and fields", by_administrator)
-
-    kind_is_kept = fields.all_changes(before.fields, (_, was, now) => {
-      was is none or now is none or was?.kind == now?.kind
-    })
-
-    tx.guard_rule("a field keeps its kind", kind_is_kept)
-
-    tx.guard_rule(
-      "there are at most 200 types",
-      types.size() <= 200,
-      message: "There can be at most 200 types.",
-    )
-    few_fields = fields.all_changes(
-      before.fields,
-      ((type_name, _), _, _) => fields.count_under(type_name) <= 200,
-    )
-    tx.guard_rule(
-      "a type has at most 200 fields",
-      few_fields,
-      message: "A type can have at most 200 fields.",
-    )
+    guard_roles(before, after, edit tx)
+    guard_references(before, after, edit tx)
+    guard_quotas(before, after, edit tx)
   }
+}
+
+fn guard_roles(before: State, after: State, edit tx: Tx) {
+  is_administrator = tx.role >= Role.administrator.rank
+  by_administrator = after.types.all_changes(before.types, (_, _, _) => is_administrator)
+    and after.fields.all_changes(before.fields, (_, _, _) => is_administrator)
+  tx.guard_rule("only administrators change types and fields", by_administrator)
+
+  is_editor = tx.role >= Role.editor.rank
+  by_editor = after.records.all_changes(before.records, (_, _, _) => is_editor)
+    and after.cells.all_changes(before.cells, (_, _, _) => is_editor)
+  tx.guard_rule("viewers change no records", by_editor)
+}
+
+fn guard_references(before: State, after: State, edit tx: Tx) {
+  kind_is_kept = after.fields.all_changes(before.fields, (_, was, now) => {
+    was is none or now is none or was?.kind == now?.kind
+  })
+
+  tx.guard_rule("a field keeps its kind", kind_is_kept)
+
+  values_fit = after.cells.all_changes(before.cells, ((type_name, name, id), _, now) => {
+    cell = now else return true
+    field = after.fields.get((type_name, name)) else return false
+    cell.value.fits(field.kind) and after.records.has((type_name, id))
+  })
+
+  tx.guard_rule("a value belongs to a record, and is of its field's kind", values_fit)
+
+  targets_exist = after.cells.all_changes(before.cells, (_, _, now) => {
+    if now?.value is some(:link(target)) { after.records.has(target.key()) } else { true }
+  })
+
+  targets_stay = after.records.all_changes(before.records, ((type_name, id), _, now) => {
+    now is not none or after.links_to(type_name)
+      .all(link => { after.children(RecordId { type_name, id }, link).is_empty() })
+  })
+
+  tx.guard_rule("a link leads to a record", targets_exist and targets_stay)
+}
+
+fn guard_quotas(before: State, after: State, edit tx: Tx) {
+  few_types = after.types.size() <= 200
+  tx.guard_rule("the quota of types", few_types, message: "There can be at most 200 types.")
+
+  few_fields = after.fields.all_changes(before.fields, ((type_name, _), _, _) => {
+    after.fields.count_under(type_name) <= 200
+  })
+
+  tx.guard_rule("the quota of fields", few_fields, message: "A type can have at most 200 fields.")
 }

@@ -3,11 +3,16 @@
 
 const note: (Text, Text) = ("order", "note")
 
+fn link_to(id: Str) -> Cell { Cell { value: :link(RecordId { type_name: "order", id }) } }
+
 // Returns whether the rules let someone in this role make the edit.
 fn is_allowed(role: Role, make_edit: fn(edit State)) -> Bool {
   var before = State {}
   before.types.put("order", RecordType {})
   before.fields.put(note, Field { kind: :text })
+  before.fields.put(("order", "replaces"), Field { kind: :link("order") })
+  for id in ["first", "second"] { before.records.put(("order", id), Record {}) }
+  before.cells.put(("order", "replaces", "second"), link_to("first"))
   var after = copy before, tx = saved_state.fake_tx("ann", Moment.epoch(), role: role.rank)
   make_edit(edit after)
   saved_state.run_rules(before, after, edit tx)
@@ -31,10 +36,40 @@ test "there are at most 200 types" {
 test "a type has at most 200 fields" {
   count = each(200, 201)
   expect (count == 200) == is_allowed(:administrator, state => {
-    for i in 1..count { state.fields.put(("order", "f{i}"), Field { kind: :text }) }
+    for i in 2..count { state.fields.put(("order", "f{i}"), Field { kind: :text }) }
   })
 }
 
 test "a field keeps its kind" {
   expect not is_allowed(:administrator, state => state.fields.put(note, Field { kind: :date }))
+}
+
+test "viewers change no records" {
+  role = each(Role.viewer, Role.editor)
+  expect (role is :editor)
+    == is_allowed(role, state => state.records.put(("order", "third"), Record {}))
+  expect (role is :editor)
+    == is_allowed(role, state => state.cells.remove(("order", "replaces", "second")))
+}
+
+test "a value belongs to a record, and is of its field's kind" {
+  text = Cell { value: :text("hello") }
+  expect is_allowed(:editor, state => state.cells.put(("order", "note", "first"), text))
+  expect not is_allowed(:editor, state => state.cells.put(("order", "note", "third"), text))
+  expect not is_allowed(
+    :editor,
+    state => state.cells.put(("order", each("replaces", "x"), "first"), text),
+  )
+}
+
+test "a link leads to a record" {
+  expect is_allowed(
+    :editor,
+    state => state.cells.put(("order", "replaces", "first"), link_to("second")),
+  )
+  expect not is_allowed(
+    :editor,
+    state => state.cells.put(("order", "replaces", "first"), link_to("third")),
+  )
+  expect not is_allowed(:editor, state => state.records.remove(("order", "first")))
 }

@@ -1,0 +1,112 @@
+// The routes by which editors change records, and viewers read them.
+import json { Json, RawJson }
+import server/http { Request, Response, SignedIn }
+import server/saved_state { Tx }
+import server/verbs { Verbs }
+import ./access { Editor }
+import ./names { RecordId }
+import ./paging { Page, Wanted }
+import ./records
+import ./refusal { Refusal, answer }
+import ./schema
+import ./state { database, Change, Entry, State }
+import ./value { Value }
+import ./value_json
+
+pub fn add_routes(edit router: http.Router<Text>) {
+  router.read("GET /types/:type_name/records", list)
+  router.read("GET /types/:type_name/records/:id", show)
+  router.write("POST /types/:type_name/records", create)
+  router.write("PATCH /types/:type_name/records/:id", update)
+  router.write("DELETE /types/:type_name/records/:id", delete)
+}
+
+data RecordView is Json { id: Text, values: Map<Text, RawJson> }
+
+fn RecordView.of(state: State, record: RecordId) -> RecordView {
+  values = Map.of(state.fields_of(record.type_name), ((field, _)) => {
+    (field.name, value_json.write(state.value(record, field.name)))
+  })
+
+  RecordView { id: record.id, values }
+}
+
+fn list(_: SignedIn<Text>, request: Request, type_name: Str, wanted: Wanted) -> Response {
+  database.read(request, state => answer(() => {
+    schema.check_type_exists(state, type_name)
+    rows = state.records.all().under(type_name)
+    page = rows.page<RecordView>(wanted.from, wanted.limit, ((_, id), _) => {
+      RecordView.of(state, RecordId { type_name, id })
+    })
+
+    http.json_of(200, Page { items: page.items, next: page.next })
+  }))
+}
+
+fn show(_: SignedIn<Text>, request: Request, type_name: Str, id: Str) -> Response {
+  record = RecordId { type_name, id }
+  database.read(request, state => answer(() => {
+    records.check_exists(state, record)
+    http.json_of(200, RecordView.of(state, record))
+  }))
+}
+
+data Sent is Json { values: Map<Text, json.Tree> }
+
+fn Sent.read(self, state: State, type_name: Str) -> Map<Text, Value> {
+  schema.check_type_exists(state, type_name)
+  var values = Map<Text, Value>()
+  for name, sent in @values {
+    field = state.fields.get((type_name, name))
+      else fail Refusal(:bad_value, "{type_name} has no field called {name}")
+    values[name] = value_json.read(sent, field.kind)
+      else fail Refusal(:bad_value, "{name} must be {value_json.expected(field.kind)}")
+  }
+
+  values
+}
+
+data ChangeView { type_name: Text, id: Text, field: Text, was: RawJson, now: RawJson }
+ChangeView is Json { type_name as "type" }
+
+fn ChangeView.of(change: Change) -> ChangeView {
+  ChangeView {
+    type_name: change.record.type_name,
+    id: change.record.id,
+    field: change.field,
+    was: value_json.write(change.was),
+    now: value_json.write(change.now),
+  }
+}
+
+// The reply to an edit. `id` is the record that was edited.
+data Edited is Json { id: Text, changes: List<ChangeView> }
+
+fn Edited.of(record: RecordId, changes: [Change]) -> Edited {
+  Edited { id: record.id, changes: changes.map(ChangeView.of) }
+}
+
+fn entry_for(tx: Tx) -> Entry { Entry { by: tx.user_id, at: tx.now } }
+
+fn create(editor: Editor, request: Request, type_name: Str, sent: Sent) -> Response {
+  database.write(request, editor.caller, (state, tx) => answer(() => {
+    record = RecordId { type_name, id: tx.new_id() }
+    values = sent.read(state, type_name)
+    http.json_of(201, Edited.of(record, records.create(edit state, record, values, entry_for(tx))))
+  }))
+}
+
+fn update(editor: Editor, request: Request, type_name: Str, id: Str, sent: Sent) -> Response {
+  record = RecordId { type_name, id }
+  database.write(request, editor.caller, (state, tx) => answer(() => {
+    values = sent.read(state, type_name)
+    http.json_of(200, Edited.of(record, records.update(edit state, record, values, entry_for(tx))))
+  }))
+}
+
+fn delete(editor: Editor, request: Request, type_name: Str, id: Str) -> Response {
+  record = RecordId { type_name, id }
+  database.write(request, editor.caller, (state, _) => answer(() => {
+    http.json_of(200, Edited.of(record, records.delete(edit state, record)))
+  }))
+}
