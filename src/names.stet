@@ -1,6 +1,6 @@
 // How types, fields and records are referred to.
 
-pub const name_start = ascii_set_where(c => c is 'a'..='z')
+const name_start = ascii_set_where(c => c is 'a'..='z')
 pub const name_letters = ascii_set_where(c => c is 'a'..='z' | '0'..='9' | '_')
 
 pub fn is_keyword(word: Str) -> Bool { word is "and" | "or" | "not" | "true" | "false" | "where" }
