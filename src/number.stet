@@ -40,6 +40,8 @@ pub Number is Shown {
   fn text(self) -> Text { decimal.text(@units, places).without_trailing_zeros() }
 }
 
+pub fn Number.one() -> Number { Number { units: one } }
+
 pub fn Number.of_int(whole: Int) -> Number { of_units(i128(whole) * one) }
 
 pub fn Number.to_int(self) -> Int {

@@ -3,5 +3,5 @@ pub type Problem =
   | division_by_zero
   | number_too_large
   | not_a_whole_number
-  | date_out_of_range
+  | no_such_date
   | text_too_long

@@ -1,8 +1,11 @@
 // A small schema that the tests of formulas share.
-import ./names { FieldId }
+import json
+import ./names { FieldId, RecordId }
+import ./records
+import ./value_json
 import ./schema
-import ./state { State }
-import ./value { Kind }
+import ./state { Change, Entry, State }
+import ./value { Kind, Value }
 
 // Customers have orders, which have lines, which are for products. Only plain fields are defined.
 pub fn empty_shop() -> State {
@@ -26,4 +29,35 @@ pub fn empty_shop() -> State {
   }
 
   state
+}
+
+// `name` is a type and an id, as in "order 1".
+pub fn record(name: Str) -> RecordId {
+  (type_name, id) = name.cut(' ')
+  RecordId { type_name, id: id else panic("a record's name has a space") }
+}
+
+// Creates or edits a record. `members` is JSON without its braces, and with ' for each ".
+pub fn save(edit state: State, name: Str, members: Str) -> List<Change> {
+  target = record(name)
+  var values = Map<Text, Value>()
+  for field, sent in json.decode<Map<Text, json.Tree>>("\{{members.replace("'", "\"")}}") {
+    kind = state.fields.get((target.type_name, field))?.kind else panic("no such field")
+    values[field] = value_json.read(sent, kind) else panic("that's of the wrong kind")
+  }
+
+  entry = Entry { by: "ed", at: Moment.epoch() }
+  if state.records.has(target.key()) {
+    records.update(edit state, target, values, entry)
+  } else {
+    records.create(edit state, target, values, entry)
+  }
+}
+
+pub fn shown(value: Value) -> Text {
+  match value {
+    :blank => "blank"
+    :error(problem) => problem.name
+    else => value_json.write(value).text().replace("\"", "")
+  }
 }

@@ -17,7 +17,7 @@ pub fn check(state: State, type_name: Str, expr: Expr, wanted: Kind) {
   }
 }
 
-fn kind_of(state: State, type_name: Str, expr: Expr) -> Kind {
+pub fn kind_of(state: State, type_name: Str, expr: Expr) -> Kind {
   match expr.form {
     :literal(:number(_)) => :number
     :literal(:boolean(_)) => :boolean

@@ -41,6 +41,9 @@ pub fn Value.of_text(take text: Text) -> Value {
   :text(FieldText.of(text) else fail Problem.text_too_long)
 }
 
+// As a condition, a blank counts as false.
+pub fn Value.is_true(self) -> Bool { self is :boolean(true) }
+
 pub fn Value.fits(self, kind: Kind) -> Bool {
   match self {
     :blank | :error(_) => true
