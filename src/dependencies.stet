@@ -29,7 +29,7 @@ fn collect(state: State, type_name: Str, route: [Hop], expr: Expr, edit reads: S
       var reached: Text = type_name, hops = copy route
       for name in path.links {
         link = FieldId { type_name: reached, name }
-        reads.add(Read { route: hops, field: link })
+        reads.add(Read { route: copy hops, field: link })
         some(:link(target)) =
           state.fields.get(link.key())?.kind else panic("a checked path follows links")
         reached = target
@@ -39,7 +39,7 @@ fn collect(state: State, type_name: Str, route: [Hop], expr: Expr, edit reads: S
       reads.add(Read { route: hops, field: FieldId { type_name: reached, name: path.field } })
     }
     :rollup(rollup) => {
-      reads.add(Read { route, field: rollup.link, is_membership: true })
+      reads.add(Read { route: copy route, field: rollup.link, is_membership: true })
       var hops = copy route
       hops.push(:down(rollup.link))
       if rollup.filter is some(filter) {

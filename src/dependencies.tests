@@ -18,7 +18,7 @@ fn sample() -> State {
 // Makes an edit, and returns the ids of the records in which this formula has to be recomputed.
 fn affected(type_name: Str, source: Str, edited: Str, members: Str) -> List<Text> {
   var state = sample(), ids = Set<Text>()
-  changes = save(edit state, edited, members)
+  changes = save(edit state, edited, members).changes
   for read in reads_of(state, type_name, syntax.parse(source)) {
     own = changes.filter(change => (change.record.type_name, change.field) == read.field.key())
     for record in read.affected_by(state, own) { ids.add(record.id) }

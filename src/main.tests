@@ -181,3 +181,86 @@ test "a record can't be deleted while another links to it" {
     expect owner.delete("/types/order/records/{order}").status() == 200
   })
 }
+
+fn put_formula(admin: TestClient, type_name: Str, field: Str, source: Str) -> Reply {
+  definition = json.object().put("kind", "number").put("formula", source).finish()
+  admin.put("/types/{type_name}/fields/{field}", definition)
+}
+
+// Like `open_shop`, with each line's amount, each order's total and each customer's spending.
+fn open_shop_with_totals() -> TestClient {
+  owner = open_shop()
+  expect put_formula(owner, "line", "amount", "price * quantity").status() == 200
+  expect put_formula(owner, "order", "total", "sum(line.order, amount)").status() == 200
+  expect put_formula(owner, "customer", "spent", "sum(order.customer where paid, total)").status()
+    == 200
+  owner
+}
+
+test "totals follow an edit, a move and a deletion" {
+  with_server(() => {
+    owner = open_shop_with_totals()
+    (ann, bo) = (add(owner, "customer", ""), add(owner, "customer", ""))
+    order = add(owner, "order", "'customer':'{ann}','paid':true")
+    _ = add(owner, "line", "'order':'{order}','price':0.1,'quantity':1")
+    line = "/types/line/records/{add(owner, "line", "'order':'{order}','price':0.1,'quantity':1")}"
+
+    edited = owner.patch(line, values("'quantity':2"))
+    expect edited.int_at("recomputed") == 3
+      and changes_in(edited) == [
+        `line.quantity: "1" to "2"`,
+        `line.amount: "0.1" to "0.2"`,
+        `order.total: "0.2" to "0.3"`,
+        `customer.spent: "0.2" to "0.3"`,
+      ]
+
+    // The amount comes out the same, so nothing that reads it is recomputed.
+    expect owner.patch(line, values("'price':0.2,'quantity':1")).int_at("recomputed") == 1
+
+    moved = owner.patch("/types/order/records/{order}", values("'customer':'{bo}'"))
+    expect changes_in(moved)[1..]
+      == [`customer.spent: "0.3" to "0"`, `customer.spent: "0" to "0.3"`]
+    expect moved.text_at("changes.1.id") == ann and moved.text_at("changes.2.id") == bo
+
+    expect owner.patch(line, values("'amount':null")).text_at("error") == "computed"
+    expect changes_in(owner.delete(line)).last() == `customer.spent: "0.3" to "0.1"`
+  })
+}
+
+test "a new formula covers the records that exist, and shows a division by zero until it's mended" {
+  with_server(() => {
+    owner = open_shop_with_totals()
+    order = add(owner, "order", "")
+    expect put_formula(owner, "order", "average", "total / count(line.order)").int_at("changed")
+      == 1
+    expect owner.get("/types/order/records/{order}").json_at("values.average")
+      == `{"error":"division_by_zero"}`
+
+    added = owner.post("/types/line/records", values("'order':'{order}','price':2,'quantity':2"))
+    expect changes_in(added).last() == `order.average: {"error":"division_by_zero"} to "4"`
+    expect put_formula(owner, "line", "amount", "price * quantity + 1").int_at("changed") == 3
+    expect owner.get("/types/order/records/{order}").text_at("values.average") == "5"
+  })
+}
+
+test "a formula with a loop or a mistake is refused, and the old one stays" {
+  with_server(() => {
+    owner = open_shop_with_totals()
+    before = owner.get("/types").body
+    looped = put_formula(owner, "line", "amount", "price * order.customer.spent")
+    expect looped.status() == 409
+    expect looped.json_at("loop") == `["line.amount","customer.spent","order.total","line.amount"]`
+    expect put_formula(owner, "line", "x", "x + 1").json_at("loop") == `["line.x","line.x"]`
+
+    mistaken = put_formula(owner, "line", "amount", "length('é') + order.plased")
+    expect mistaken.status() == 400 and mistaken.int_at("position") == 15
+    expect put_formula(owner, "line", "x", each("order.placed", "1 +")).text_at("error")
+      == "bad_formula"
+    expect put_formula(owner, "line", "price", "1").status() == 409
+    expect owner.put("/types/line/fields/amount", `{"kind":"number"}`).status() == 409
+    expect owner.put("/types/line/fields/x", `{"kind":"link","to":"order","formula":"order"}`)
+        .status()
+      == 400
+    expect owner.get("/types").body == before
+  })
+}

@@ -1,4 +1,5 @@
 // How types, fields and records are referred to.
+import server/store
 
 const name_start = ascii_set_where(c => c is 'a'..='z')
 pub const name_letters = ascii_set_where(c => c is 'a'..='z' | '0'..='9' | '_')
@@ -17,6 +18,7 @@ pub type Name = Text
   where is_name(it), "must be 1 to 64 of a-z, 0-9 and _, start with a letter, and not be a keyword"
 
 pub data FieldId { type_name: Text, name: Text }
+pub FieldId is store.Row
 
 pub fn FieldId.key(self) -> (Text, Text) { (@type_name, @name) }
 

@@ -6,6 +6,7 @@ import server/verbs { Verbs }
 import ./access { Editor }
 import ./names { RecordId }
 import ./paging { Page, Wanted }
+import ./recalculation { Outcome }
 import ./records
 import ./refusal { Refusal, answer }
 import ./schema
@@ -80,10 +81,14 @@ fn ChangeView.of(change: Change) -> ChangeView {
 }
 
 // The reply to an edit. `id` is the record that was edited.
-data Edited is Json { id: Text, changes: List<ChangeView> }
+data Edited is Json { id: Text, changes: List<ChangeView>, recomputed: Int }
 
-fn Edited.of(record: RecordId, changes: [Change]) -> Edited {
-  Edited { id: record.id, changes: changes.map(ChangeView.of) }
+fn Edited.of(record: RecordId, outcome: Outcome) -> Edited {
+  Edited {
+    id: record.id,
+    changes: outcome.changes.map(ChangeView.of),
+    recomputed: outcome.recomputed,
+  }
 }
 
 fn entry_for(tx: Tx) -> Entry { Entry { by: tx.user_id, at: tx.now } }

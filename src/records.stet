@@ -1,6 +1,7 @@
 // Creating, editing and deleting records. Each returns all that it changed. One that's refused may
 // have edited the State first, so its caller has to discard that.
 import ./names { FieldId, RecordId }
+import ./recalculation { Outcome, recalculate }
 import ./refusal { Refusal }
 import ./schema
 import ./state { Cell, Change, Entry, Record, State }
@@ -15,10 +16,16 @@ pub fn create(
   record: RecordId,
   values: Map<Text, Value>,
   entry: Entry,
-) -> List<Change> {
+) -> Outcome {
   schema.check_type_exists(state, record.type_name)
   state.records.insert(record.key(), Record {})
-  enter(edit state, record, values, entry)
+  changes = enter(edit state, record, values, entry)
+  var due = Map<FieldId, List<RecordId>>()
+  for (id, field) in state.fields_of(record.type_name) {
+    if field.formula is not none { due[id] = [record] }
+  }
+
+  recalculate(edit state, changes, due)
 }
 
 // Fields that aren't in `values` are left alone.
@@ -27,12 +34,13 @@ pub fn update(
   record: RecordId,
   values: Map<Text, Value>,
   entry: Entry,
-) -> List<Change> {
+) -> Outcome {
   check_exists(state, record)
-  enter(edit state, record, values, entry)
+  changes = enter(edit state, record, values, entry)
+  recalculate(edit state, changes)
 }
 
-pub fn delete(edit state: State, record: RecordId) -> List<Change> {
+pub fn delete(edit state: State, record: RecordId) -> Outcome {
   check_exists(state, record)
   if link_to(state, record) is some(link) {
     fail Refusal(
@@ -49,13 +57,13 @@ pub fn delete(edit state: State, record: RecordId) -> List<Change> {
   }
 
   state.records.remove(record.key())
-  changes
+  recalculate(edit state, changes)
 }
 
 // Returns a field by which some other record links to this one.
 fn link_to(state: State, record: RecordId) -> FieldId? {
   state.links_to(record.type_name)
-    .first_where(link => { state.children(record, link).any(child => child != record) })
+    .first_where(link => state.children(record, link).any(child => child != record))
 }
 
 fn enter(
@@ -66,6 +74,10 @@ fn enter(
 ) -> List<Change> {
   var changes = List<Change>()
   for name, value in values {
+    if state.fields.get((record.type_name, name))?.formula is not none {
+      fail Refusal(:computed, "{name} has a formula, so it can't be set")
+    }
+
     if value is :link(target) and not state.records.has(target.key()) {
       fail Refusal(:bad_value, "{name} links to a record of {target.type_name} that doesn't exist")
     }

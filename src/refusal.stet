@@ -8,10 +8,19 @@ pub table Reason | status: u16 {
   taken          | 409
   in_use         | 409
   bad_definition | 400
+  bad_formula    | 400
+  loop           | 409
+  computed       | 400
   bad_value      | 400
 }
 
-pub data Refusal { reason: Reason, message: Text }
+pub data Refusal {
+  reason: Reason,
+  message: Text,
+  position: Int? = none,     // the character of a bad formula that's at fault, counting from 1
+  loop: List<Text>? = none,  // each field reads the next, and the last is the first again
+}
+
 pub Refusal is Json { reason as "error" }
 
 pub fn Refusal.new(reason: Reason, take message: Text) -> Refusal { Refusal { reason, message } }

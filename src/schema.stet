@@ -1,7 +1,12 @@
-// Changes to the record types and their fields.
-import ./names { FieldId }
+// Changes to the record types and their fields. One that's refused may have edited the State first,
+// so its caller has to discard that.
+import ./dependencies
+import ./names { FieldId, RecordId }
+import ./recalculation { Outcome, downstream, recalculate }
 import ./refusal { Refusal }
-import ./state { Field, RecordType, State }
+import ./state { Field, Formula, RecordType, State }
+import ./syntax { Source }
+import ./typing
 import ./value { Kind }
 
 pub fn add_type(edit state: State, name: Str) {
@@ -20,14 +25,61 @@ pub fn define_plain(edit state: State, id: FieldId, kind: Kind) {
     fail Refusal(:bad_definition, "there's no type called {target} to link to")
   }
 
-  check_replaces_its_like(state, id, kind)
+  check_replaces_its_like(state, id, kind, is_computed: false)
   state.fields.put(id.key(), Field { kind })
 }
 
-// A field keeps its kind for life, so its values and the formulas that read it stay valid.
-fn check_replaces_its_like(state: State, id: FieldId, kind: Kind) {
+// Adds a formula field or replaces its formula, and works out its value in every record.
+pub fn define_formula(edit state: State, id: FieldId, kind: Kind, source: Source) -> Outcome {
+  check_type_exists(state, id.type_name)
+  if kind is :link(_) { fail Refusal(:bad_definition, "a link can't have a formula") }
+  check_replaces_its_like(state, id, kind, is_computed: true)
+
+  // The field goes in first, so that a formula which names it is shown a loop and not an unknown
+  // name.
+  state.fields.put(id.key(), Field { kind })
+  expr = syntax.parse(source) catch e { fail bad_formula(source, e.offset, e.message) }
+  typing.check(state, id.type_name, expr, kind) catch e {
+    fail bad_formula(source, e.offset, e.message)
+  }
+
+  inputs = Set.of(dependencies.reads_of(state, id.type_name, expr).map(read => read.field)).keys()
+  state.fields.put(id.key(), Field { kind, formula: Formula { source, inputs } })
+  if downstream(state, [id]) is :cycle(fields) { fail loop_through(id, fields) }
+
+  records = state.records.all()
+    .under(id.type_name)
+    .map(row => RecordId { type_name: id.type_name, id: row.key().1 })
+  recalculate(edit state, [], due: Map.of_pairs([(id, records)]))
+}
+
+fn bad_formula(source: Str, offset: Size, message: Str) -> Refusal {
+  Refusal { reason: :bad_formula, message, position: source.first_bytes(offset).char_count() + 1 }
+}
+
+// Shows a loop from `id` round to `id` again.
+fn loop_through(id: FieldId, fields: [FieldId]) -> Refusal {
+  start = fields.find(id) else panic("there was no loop before this field's formula was put in")
+  names = (fields[start..] + fields[..=start]).map(field => "{field}")
+  Refusal {
+    reason: :loop,
+    message: "{id} would depend on itself: {names.join(" -> ")}",
+    loop: names,
+  }
+}
+
+// A field keeps its kind for life, so the formulas that read it stay valid. It also stays plain or
+// computed, so a formula never replaces what editors entered.
+fn check_replaces_its_like(state: State, id: FieldId, kind: Kind, is_computed: Bool) {
   existing = state.fields.get(id.key()) else return
   if existing.kind != kind {
     fail Refusal(:taken, "{id} is {existing.kind}, and has to be deleted to become {kind}")
+  }
+
+  if (existing.formula is not none) != is_computed {
+    fail Refusal(
+      :taken,
+      "{id} has to be deleted to become {if is_computed { "a formula" } else { "plain" }}",
+    )
   }
 }

@@ -8,6 +8,7 @@ import ./paging { Page, Wanted }
 import ./refusal { Refusal, answer }
 import ./schema
 import ./state { database, Field, State }
+import ./syntax { Source }
 import ./value { Kind }
 
 pub fn add_routes(edit router: http.Router<Text>) {
@@ -20,14 +21,15 @@ pub fn add_routes(edit router: http.Router<Text>) {
 type KindName = number | text | date | boolean | link
 
 // A field, as it's sent in either direction. `to` is the type that a link leads to.
-data Definition is Json { kind: KindName, to: Text? = none }
+data Definition is Json { kind: KindName, to: Text? = none, formula: Source? = none }
 
 fn Definition.of(field: Field) -> Definition {
+  formula = field.formula?.source
   match field.kind {
-    :number => Definition { kind: :number }
-    :text => Definition { kind: :text }
-    :date => Definition { kind: :date }
-    :boolean => Definition { kind: :boolean }
+    :number => Definition { kind: :number, formula }
+    :text => Definition { kind: :text, formula }
+    :date => Definition { kind: :date, formula }
+    :boolean => Definition { kind: :boolean, formula }
     :link(target) => Definition { kind: :link, to: target }
   }
 }
@@ -77,6 +79,9 @@ fn add_type(caller: Administrator, request: Request, new: NewType) -> Response {
   }))
 }
 
+// How many values a definition changed and worked out, in its own field and in those that read it.
+data Defined is Json { changed: Int = 0, recomputed: Int = 0 }
+
 fn define_field(
   caller: Administrator,
   request: Request,
@@ -86,7 +91,13 @@ fn define_field(
 ) -> Response {
   database.write(request, caller, (state, _) => answer(() => {
     name = Name.of(field) else fail Refusal(:bad_definition, "a formula couldn't spell that name")
-    schema.define_plain(edit state, FieldId { type_name, name }, definition.field_kind())
-    http.json_of(200, definition)
+    (id, kind) = (FieldId { type_name, name }, definition.field_kind())
+    if definition.formula is some(source) {
+      outcome = schema.define_formula(edit state, id, kind, source)
+      http.json_of(200, Defined { changed: outcome.changes.size, recomputed: outcome.recomputed })
+    } else {
+      schema.define_plain(edit state, id, kind)
+      http.json_of(200, Defined {})
+    }
   }))
 }

@@ -1,10 +1,11 @@
 // A small schema that the tests of formulas share.
 import json
 import ./names { FieldId, RecordId }
+import ./recalculation { Outcome }
 import ./records
 import ./value_json
 import ./schema
-import ./state { Change, Entry, State }
+import ./state { Entry, State }
 import ./value { Kind, Value }
 
 // Customers have orders, which have lines, which are for products. Only plain fields are defined.
@@ -38,7 +39,7 @@ pub fn record(name: Str) -> RecordId {
 }
 
 // Creates or edits a record. `members` is JSON without its braces, and with ' for each ".
-pub fn save(edit state: State, name: Str, members: Str) -> List<Change> {
+pub fn save(edit state: State, name: Str, members: Str) -> Outcome {
   target = record(name)
   var values = Map<Text, Value>()
   for field, sent in json.decode<Map<Text, json.Tree>>("\{{members.replace("'", "\"")}}") {

@@ -3,13 +3,33 @@ import server/saved_state { Tx }
 import server/store
 import ./access { Role }
 import ./names { FieldId, RecordId }
+import ./syntax { Expr, Source }
 import ./value { Kind, Value }
 
 pub data RecordType {}
-pub data Field { kind: Kind }
 pub data Record {}
 
-// The value of one field of one record. A blank one isn't stored.
+// A field with no formula is plain: editors enter its values.
+pub data Field { kind: Kind, formula: Formula? = none }
+
+// `inputs` has each field that the formula reads, including the links that it follows.
+pub data Formula { source: Source, inputs: List<FieldId> }
+
+pub fn Formula.expr(self) -> Expr {
+  syntax.parse(@source) catch _ { panic("a formula is only saved once it has been parsed") }
+}
+
+// `readers` finds a formula by each of its inputs.
+pub data FieldIndexes { readers: store.Index<(Text, Text)> }
+
+pub FieldIndexes is store.Indexes<(Text, Text), Field> {
+  fn add_keys(edit self, _key: (Text, Text), field: Field) {
+    formula = field.formula else return
+    for input in formula.inputs { @readers.add(input.key()) }
+  }
+}
+
+// The value of one field of one record. A blank one isn't stored, and a computed one has no entry.
 pub data Cell { value: Value, entry: Entry? = none }
 
 // Which member typed a value, and when.
@@ -28,7 +48,8 @@ pub CellIndexes is store.Indexes<CellKey, Cell> {
 
 pub type State {
   pub types: store.Table<Text, RecordType> = store.Table(),
-  pub fields: store.Table<(Text, Text), Field> = store.Table(),    // by type and name
+  // by type and name
+  pub fields: store.Table<(Text, Text), Field, store.InMemory, FieldIndexes> = store.Table(),
   pub records: store.Table<(Text, Text), Record> = store.Table(),  // by type and id
   pub cells: store.Table<CellKey, Cell, store.InMemory, CellIndexes> = store.Table(),
 }
@@ -47,6 +68,14 @@ pub fn State.links_to(self, type_name: Str) -> List<FieldId> {
     if row.value().kind != :link(type_name) { return none }
     FieldId { type_name: row.key().0, name: row.key().1 }
   })
+}
+
+// Returns the formulas that read this field directly.
+pub fn State.readers_of(self, field: FieldId) -> List<FieldId> {
+  @fields
+    .all_with_key(it => it.readers, field.key())
+    .keys()
+    .map(((type_name, name)) => FieldId { type_name, name })
 }
 
 pub fn State.value(self, record: RecordId, field: Str) -> Value {
@@ -95,6 +124,12 @@ fn guard_roles(before: State, after: State, edit tx: Tx) {
   by_editor = after.records.all_changes(before.records, (_, _, _) => is_editor)
     and after.cells.all_changes(before.cells, (_, _, _) => is_editor)
   tx.guard_rule("viewers change no records", by_editor)
+
+  only_plain_is_entered = after.cells.all_changes(before.cells, ((type_name, name, _), _, now) => {
+    now?.entry is none or after.fields.get((type_name, name))?.formula is none
+  })
+
+  tx.guard_rule("nobody types over a computed value", only_plain_is_entered)
 }
 
 fn guard_references(before: State, after: State, edit tx: Tx) {

@@ -11,6 +11,8 @@ fn is_allowed(role: Role, make_edit: fn(edit State)) -> Bool {
   before.types.put("order", RecordType {})
   before.fields.put(note, Field { kind: :text })
   before.fields.put(("order", "replaces"), Field { kind: :link("order") })
+  formula = Formula { source: "'hello'", inputs: [] }
+  before.fields.put(("order", "greeting"), Field { kind: :text, formula })
   for id in ["first", "second"] { before.records.put(("order", id), Record {}) }
   before.cells.put(("order", "replaces", "second"), link_to("first"))
   var after = copy before, tx = saved_state.fake_tx("ann", Moment.epoch(), role: role.rank)
@@ -36,7 +38,7 @@ test "there are at most 200 types" {
 test "a type has at most 200 fields" {
   count = each(200, 201)
   expect (count == 200) == is_allowed(:administrator, state => {
-    for i in 2..count { state.fields.put(("order", "f{i}"), Field { kind: :text }) }
+    for i in 3..count { state.fields.put(("order", "f{i}"), Field { kind: :text }) }
   })
 }
 
@@ -72,4 +74,10 @@ test "a link leads to a record" {
     state => state.cells.put(("order", "replaces", "first"), link_to("third")),
   )
   expect not is_allowed(:editor, state => state.records.remove(("order", "first")))
+}
+
+test "nobody types over a computed value" {
+  typed = Cell { value: :text("hi"), entry: Entry { by: "ann", at: Moment.epoch() } }
+  expect is_allowed(:owner, state => state.cells.put(("order", "note", "first"), typed))
+  expect not is_allowed(:owner, state => state.cells.put(("order", "greeting", "first"), typed))
 }
