@@ -6,14 +6,24 @@ import ./state { State }
 import ./syntax { Expr, FieldPath, Operation, Rollup }
 import ./value { Value }
 
+// Is told the value of each part of a formula as it's worked out, and the record that it was for.
+pub type Observer = fn(RecordId, Expr, Value)
+
 pub fn evaluate(state: State, record: RecordId, expr: Expr) -> Value {
-  match expr.form {
-    :literal(value) => value
+  evaluate_observed(state, record, expr, (_, _, _) => {})
+}
+
+pub fn evaluate_observed(state: State, record: RecordId, expr: Expr, observe: Observer) -> Value {
+  value: Value = match expr.form {
+    :literal(literal) => literal
     :path(path) => follow(state, record, path)
     :apply(operation, operands) =>
-      apply(operation, operands, operand => evaluate(state, record, operand))
-    :rollup(rollup) => roll_up(state, record, rollup)
+      apply(operation, operands, operand => evaluate_observed(state, record, operand, observe))
+    :rollup(rollup) => roll_up(state, record, rollup, observe)
   }
+
+  observe(record, expr, value)
+  value
 }
 
 // A path through a blank link is blank.
@@ -48,11 +58,13 @@ fn apply(operation: Operation, operands: [Expr], value_of: fn(Expr) -> Value) ->
 }
 
 // An error in any record that's included is the result, since a total without it would be wrong.
-fn roll_up(state: State, parent: RecordId, rollup: Rollup) -> Value {
+fn roll_up(state: State, parent: RecordId, rollup: Rollup, observe: Observer) -> Value {
   var terms = List<Number>()
+  link = Value.link(parent)
   for child in state.children(parent, rollup.link) {
+    observe(child, rollup.link_part, link)
     if rollup.filter is some(filter) {
-      passes = evaluate(state, child, filter)
+      passes = evaluate_observed(state, child, filter, observe)
       if passes is :error(_) { return passes }
       if not passes.is_true() { continue }
     }
@@ -62,7 +74,7 @@ fn roll_up(state: State, parent: RecordId, rollup: Rollup) -> Value {
       continue
     }
 
-    match evaluate(state, child, term) {
+    match evaluate_observed(state, child, term, observe) {
       :number(amount) => terms.push(amount)
       :blank => {}
       :error(problem) => return :error(problem)

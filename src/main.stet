@@ -11,6 +11,7 @@ import server/members
 import server/saved_state
 import ./access { Role }
 import ./accounts
+import ./explanation_routes
 import ./record_routes
 import ./schema_routes
 import ./state { database }
@@ -19,6 +20,7 @@ fn add_routes(edit router: http.Router<Text>) {
   accounts.add_routes(edit router)
   schema_routes.add_routes(edit router)
   record_routes.add_routes(edit router)
+  explanation_routes.add_routes(edit router)
   router.health("/healthz", () => true)
 }
 

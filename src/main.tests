@@ -264,3 +264,25 @@ test "a formula with a loop or a mistake is refused, and the old one stays" {
     expect owner.get("/types").body == before
   })
 }
+
+test "a viewer can ask how a value was reached, and who entered what it came from" {
+  with_server(() => {
+    _ = open_shop_with_totals()
+    (ed, vi) = (member_in_role("ed", :editor), member_in_role("vi", :viewer))
+    id = add(ed, "line", "'price':2.5,'quantity':2")
+    path = "/types/line/records/{id}/explain"
+    why = vi.get("{path}/amount")
+    expect why.json_at("is_complete") == "true" and why.int_at("values.size") == 3
+    expect why.text_at("values.0.formula") == "price * quantity"
+      and why.text_at("values.0.value") == "5"
+    expect why.text_at("values.0.steps.0.part") == "price"
+      and why.text_at("values.0.steps.0.value") == "2.5"
+    expect why.text_at("values.0.steps.0.reads.0.id") == id
+    expect why.text_at("values.1.field") == "price" and why.text_at("values.1.entered.name") == "ed"
+
+    expect vi.get("{path}/amount?from_step=2").int_at("values.0.steps.size") == 1
+    expect vi.get("{path}/colour").status() == 404
+    expect vi.get("/types/order/records/{id}/explain/total").status() == 404
+    expect anonymous().get("{path}/amount").status() == 401
+  })
+}

@@ -29,7 +29,11 @@ pub fn random_term(edit rng: Rng, depth: Int) -> Term {
     4 | 5 => :plus(random_term(edit rng, depth - 1), random_term(edit rng, depth - 1))
     6 => :zero_over(random_term(edit rng, depth - 1))
     7 => :or_zero(random_term(edit rng, depth - 1))
-    8 => :if_positive(random_path(edit rng), random_term(edit rng, depth - 1), random_path(edit rng))
+    8 => :if_positive(
+      random_path(edit rng),
+      random_term(edit rng, depth - 1),
+      random_path(edit rng),
+    )
     else => {
       filter: Term = if rng.below(2) == 0 { :constant(1) } else { random_path(edit rng) }
       :sum(pick(edit rng, types), filter, random_term(edit rng, depth - 1))
@@ -38,7 +42,10 @@ pub fn random_term(edit rng: Rng, depth: Int) -> Term {
 }
 
 fn random_path(edit rng: Rng) -> Term {
-  if rng.below(5) < 2 { return :through(pick(edit rng, types), random_path(edit rng)) }
+  if rng.below(5) < 2 {
+    return :through(pick(edit rng, types), random_path(edit rng))
+  }
+
   :field(pick(edit rng, ["p", "p", "q", "f", "g", "h"]))
 }
 
@@ -85,7 +92,8 @@ fn Model.parent(self, record: Str, target: Str) -> Text? {
 }
 
 pub fn Model.children(self, record: Str, child_type: Str) -> List<Text> {
-  @records.keys().sorted()
+  @records.keys()
+    .sorted()
     .filter(child => type_of(child) == child_type and @parent(child, type_of(record)) == record)
 }
 
@@ -103,7 +111,8 @@ fn Model.work_out(self, record: Str, term: Term) -> Int? fails DivisionByZero {
     }
     :zero_over(a) => if (try @work_out(record, a)) == 0 { fail DivisionByZero {} } else { 0 }
     :or_zero(a) => @work_out(record, a) else 0
-    :if_positive(a, b, c) => @work_out(record, if (@work_out(record, a) else 0) > 0 { b } else { c })
+    :if_positive(a, b, c) =>
+      @work_out(record, if (@work_out(record, a) else 0) > 0 { b } else { c })
     :sum(child_type, filter, amount) => {
       var total = 0
       for child in @children(record, child_type) {
@@ -135,7 +144,13 @@ pub fn Model.values(self) -> Map<(Text, Text), Text> {
 
 // Whether the term names a value of a record that's among `changed`, or rolls up other records than
 // it did `before`.
-pub fn Model.is_touched(self, before: Model, changed: Set<(Text, Text)>, record: Str, term: Term) -> Bool {
+pub fn Model.is_touched(
+  self,
+  before: Model,
+  changed: Set<(Text, Text)>,
+  record: Str,
+  term: Term,
+) -> Bool {
   var parts = List<(Text, Term)>()
   match term {
     :constant(_) => {}
@@ -147,7 +162,8 @@ pub fn Model.is_touched(self, before: Model, changed: Set<(Text, Text)>, record:
     :plus(a, b) => parts = [(record, a), (record, b)]
     :zero_over(a) | :or_zero(a) => parts = [(record, a)]
     :if_positive(a, b, c) => parts = [(record, a), (record, b), (record, c)]
-    :count(child_type) => return @children(record, child_type) != before.children(record, child_type)
+    :count(child_type) =>
+      return @children(record, child_type) != before.children(record, child_type)
     :sum(child_type, filter, amount) => {
       children = @children(record, child_type)
       if children != before.children(record, child_type) { return true }
@@ -165,5 +181,6 @@ pub fn Model.inputs(self, field: Str) -> List<Text> {
 
 // Whether `field` reads `goal` in at most that many steps.
 pub fn Model.reaches(self, field: Str, goal: Str, steps: Int) -> Bool {
-  steps > 0 and Set.of(@inputs(field)).any(input => input == goal or @reaches(input, goal, steps - 1))
+  steps > 0
+    and Set.of(@inputs(field)).any(input => input == goal or @reaches(input, goal, steps - 1))
 }

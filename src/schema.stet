@@ -18,6 +18,10 @@ pub fn check_type_exists(state: State, name: Str) {
   if not state.types.has(name) { fail Refusal(:not_found, "there's no type called {name}") }
 }
 
+pub fn check_field_exists(state: State, id: FieldId) {
+  if not state.fields.has(id.key()) { fail Refusal(:not_found, "there's no field {id}") }
+}
+
 // Adds a plain field, unless it's there already.
 pub fn define_plain(edit state: State, id: FieldId, kind: Kind) {
   check_type_exists(state, id.type_name)

@@ -6,6 +6,7 @@ import ./records
 import ./value_json
 import ./schema
 import ./state { Entry, State }
+import ./syntax { Source }
 import ./value { Kind, Value }
 
 // Customers have orders, which have lines, which are for products. Only plain fields are defined.
@@ -61,4 +62,11 @@ pub fn shown(value: Value) -> Text {
     :error(problem) => problem.name
     else => value_json.write(value).text().replace("\"", "")
   }
+}
+
+// Defines a formula that gives a number. `field` is as in "order.total".
+pub fn define(edit state: State, field: Str, source: Source) -> Outcome {
+  (type_name, name) = field.cut('.')
+  id = FieldId { type_name, name: name else panic("a field's name has a dot") }
+  schema.define_formula(edit state, id, :number, source)
 }

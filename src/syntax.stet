@@ -19,8 +19,9 @@ pub type Form =
 pub data FieldPath { links: List<Text>, field: Text }
 
 // Sums `term` over the records whose `link` leads to this one and that pass `filter`. With no term,
-// it counts them. The filter and the term read the fields of those records.
-pub data Rollup { link: FieldId, filter: Expr?, term: Expr? }
+// it counts them. The filter and the term read the fields of those records, and so does
+// `link_part`, which is the link as a part of the formula.
+pub data Rollup { link: FieldId, link_part: Expr, filter: Expr?, term: Expr? }
 
 pub table Operation | spelling: Str {
   either            | "or"
@@ -204,17 +205,15 @@ fn parse_arguments(edit input: Scanner) -> List<Expr> {
 // Reads what's in the brackets of `sum(line.order where taxed, price)` or `count(line.order)`.
 fn parse_rollup(edit input: Scanner, has_term: Bool) -> Rollup {
   _ = input.skip_to_token()
+  start = input.offset()
   type_name = parse_name(edit input)
   if not input.eat(".") {
     fail input.error("expected a type and its link, as in line.order")
   }
 
-  var rollup = Rollup {
-    link: FieldId { type_name, name: parse_name(edit input) },
-    filter: none,
-    term: none,
-  }
-
+  name = parse_name(edit input)
+  link_part = Expr { start, end: input.offset(), form: :path(FieldPath { links: [], field: name }) }
+  var rollup = Rollup { link: FieldId { type_name, name }, link_part, filter: none, term: none }
   if input.eat_keyword("where", name_letters) { rollup.filter = parse_level(edit input, 0) }
   if has_term {
     input.expect_token(",")

@@ -1,0 +1,72 @@
+import ./shop { define, empty_shop, record, save, shown }
+
+// Order 1 has that many lines, each for two of product 1.
+fn order_with_lines(count: Int) -> State {
+  var state = empty_shop()
+  _ = save(edit state, "order 1", "")
+  _ = save(edit state, "product 1", "'price':1.5")
+  for id in 1..=count {
+    _ = save(edit state, "line {id}", "'order':'1','product':'1','quantity':2")
+  }
+
+  _ = define(edit state, "line.amount", "quantity * product.price")
+  _ = define(edit state, "order.total", "sum(line.order, amount) - coalesce(discount, 0)")
+  state
+}
+
+fn of_order(field: Str) -> Place { Place { record: record("order 1"), field } }
+
+fn working_of(explanation: Explanation) -> Working {
+  :computed(working) = explanation.values[0].origin else panic("it's a formula")
+  working
+}
+
+fn Step.line(self) -> Text {
+  "{@record.type_name} {@record.id}: {@text} = {shown(@value)}"
+}
+
+test "an explanation has each step, and each value behind it once, down to what was entered" {
+  explanation = explain(order_with_lines(2), of_order("total"), 0, 1_000)
+  expect explanation.is_complete
+  expect working_of(explanation).steps.map(step => step.line()) == [
+    "line 1: line.order = 1",
+    "line 1: amount = 3",
+    "line 2: line.order = 1",
+    "line 2: amount = 3",
+    "order 1: sum(line.order, amount) = 6",
+    "order 1: discount = blank",
+    "order 1: coalesce(discount, 0) = 0",
+    "order 1: sum(line.order, amount) - coalesce(discount, 0) = 6",
+  ]
+
+  expect explanation.values.map(each_value => each_value.place.field).join(" ")
+    == "total order amount order amount discount quantity product price quantity product"
+  expect explanation.values[5].origin is :left_blank
+  expect explanation.values[8].origin is :entered(Entry { by: "ed", .. })
+}
+
+test "it shows where an error began, and leaves out the branch that wasn't taken" {
+  var state = order_with_lines(0)
+  _ = define(edit state, "order.share", "if(total > 0, discount, 1 + 1 / total)")
+  expect working_of(explain(state, of_order("share"), 0, 1_000)).steps.map(step => step.line()) == [
+    "order 1: total = 0",
+    "order 1: total > 0 = false",
+    "order 1: total = 0",
+    "order 1: 1 / total = division_by_zero",
+    "order 1: 1 + 1 / total = division_by_zero",
+    "order 1: if(total > 0, discount, 1 + 1 / total) = division_by_zero",
+  ]
+}
+
+test "an explanation that doesn't fit says so, and its steps can be fetched in parts" {
+  (state, max_items) = (order_with_lines(5), Size(each(1..40)))
+  var steps = List<Step>()
+  loop {
+    explanation = explain(state, of_order("total"), steps.size, max_items)
+    expect not explanation.is_complete
+    steps += working_of(explanation).steps
+    expect steps.size == (working_of(explanation).next_step else break)
+  }
+
+  expect steps == working_of(explain(state, of_order("total"), 0, 1_000)).steps
+}
