@@ -286,3 +286,35 @@ test "a viewer can ask how a value was reached, and who entered what it came fro
     expect anonymous().get("{path}/amount").status() == 401
   })
 }
+
+test "a field can be deleted once no formula reads it, and its values go with it" {
+  with_server(() => {
+    owner = open_shop_with_totals()
+    order = "/types/order/records/{add(owner, "order", "'paid':true")}"
+    expect owner.delete("/types/order/fields/paid").text_at("message")
+      == "order.paid is used by customer.spent"
+    expect owner.delete("/types/order/fields/customer").status() == 409
+    expect put_formula(owner, "customer", "spent", "sum(order.customer, total)").status() == 200
+    expect owner.delete("/types/order/fields/paid").status() == 204
+    expect owner.delete("/types/order/fields/paid").status() == 404
+
+    define(owner, "order", "paid", `{"kind":"date"}`)
+    expect owner.get(order).json_at("values.paid") == "null"
+  })
+}
+
+test "a type can be deleted once it's empty and no other type uses it" {
+  with_server(() => {
+    owner = open_shop_with_totals()
+    line = add(owner, "line", "")
+    expect owner.delete("/types/line").text_at("message") == "line still has records"
+    _ = owner.delete("/types/line/records/{line}")
+    expect owner.delete("/types/line").text_at("message") == "line is used by order.total"
+    expect owner.delete("/types/customer").text_at("message")
+      == "customer is used by order.customer"
+
+    expect put_formula(owner, "order", "total", "0").status() == 200
+    expect owner.delete("/types/line").status() == 204
+    expect owner.post("/types", `{"name":"line"}`).json_at("fields") == `{}`
+  })
+}

@@ -90,6 +90,18 @@ fn Pair.define(edit self, edit rng: Rng, id: FieldId) -> Outcome? {
   outcome
 }
 
+// Deletes a formula field, unless that's rightly refused.
+fn Pair.undefine(edit self, id: FieldId) {
+  if not @model.formulas.has("{id}") { return }
+  if @model.formulas.any((field, _) => @model.inputs(field).has("{id}")) {
+    expect schema.delete_field(edit @state, id) fails Refusal { reason: :in_use, .. }
+    return
+  }
+
+  _ = @model.formulas.swap_remove("{id}")
+  schema.delete_field(edit @state, id)
+}
+
 // `redefined` is the field that the step gave a formula to, if any.
 fn Pair.compare(self, before: Model, outcome: Outcome, redefined: Text?) {
   (was, now) = (before.values(), @model.values())
@@ -128,6 +140,8 @@ test "values, changes, work and refusals all match a full recalculation" (seed: 
     type_name = pick(edit rng, types)
     name = "{type_name} {rng.below(3)}"
     id = FieldId { type_name, name: pick(edit rng, formula_names) }
+
+    if rng.below(20) == 0 { pair.undefine(id) }
 
     // A refused step is thrown away, as it is by the store.
     var next = copy pair, redefined: Text? = none

@@ -87,3 +87,26 @@ fn check_replaces_its_like(state: State, id: FieldId, kind: Kind, is_computed: B
     )
   }
 }
+
+// Deletes a field that no formula reads, along with its values.
+pub fn delete_field(edit state: State, id: FieldId) {
+  check_field_exists(state, id)
+  check_unused("{id}", state.readers_of(id))
+  state.fields.remove(id.key())
+  _ = state.cells.remove_range(:under(id.key()))
+}
+
+// Deletes a type that has no records and that no other type uses, along with its fields.
+pub fn delete_type(edit state: State, name: Str) {
+  check_type_exists(state, name)
+  if state.records.count_under(name) > 0 { fail Refusal(:in_use, "{name} still has records") }
+  users = state.links_to(name) + state.fields_of(name).flat_map(((id, _)) => state.readers_of(id))
+  check_unused(name, users.filter(user => user.type_name != name))
+  _ = state.fields.remove_range(:under(name))
+  state.types.remove(name)
+}
+
+fn check_unused(name: Str, users: [FieldId]) {
+  if users.is_empty() { return }
+  fail Refusal(:in_use, "{name} is used by {Set.of(users).map(user => "{user}").join(", ")}")
+}

@@ -16,6 +16,8 @@ pub fn add_routes(edit router: http.Router<Text>) {
   router.read("GET /types/:type_name", show_type)
   router.write("POST /types", add_type)
   router.write("PUT /types/:type_name/fields/:field", define_field)
+  router.write("DELETE /types/:type_name/fields/:field", delete_field)
+  router.write("DELETE /types/:type_name", delete_type)
 }
 
 type KindName = number | text | date | boolean | link
@@ -99,5 +101,19 @@ fn define_field(
       schema.define_plain(edit state, id, kind)
       http.json_of(200, Defined {})
     }
+  }))
+}
+
+fn delete_field(caller: Administrator, request: Request, type_name: Str, field: Str) -> Response {
+  database.write(request, caller, (state, _) => answer(() => {
+    schema.delete_field(edit state, FieldId { type_name, name: field })
+    http.empty(204)
+  }))
+}
+
+fn delete_type(caller: Administrator, request: Request, type_name: Str) -> Response {
+  database.write(request, caller, (state, _) => answer(() => {
+    schema.delete_type(edit state, type_name)
+    http.empty(204)
   }))
 }

@@ -157,6 +157,13 @@ fn guard_references(before: State, after: State, edit tx: Tx) {
   })
 
   tx.guard_rule("a link leads to a record", targets_exist and targets_stay)
+
+  inputs_exist = after.fields.all_changes(before.fields, (key, _, now) => match now {
+    some(field) => field.formula?.inputs.all(input => after.fields.has(input.key())) != false
+    none => after.fields.count_by(it => it.readers, key) == 0
+  })
+
+  tx.guard_rule("a formula reads only fields that exist", inputs_exist)
 }
 
 fn guard_quotas(before: State, after: State, edit tx: Tx) {

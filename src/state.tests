@@ -11,7 +11,7 @@ fn is_allowed(role: Role, make_edit: fn(edit State)) -> Bool {
   before.types.put("order", RecordType {})
   before.fields.put(note, Field { kind: :text })
   before.fields.put(("order", "replaces"), Field { kind: :link("order") })
-  formula = Formula { source: "'hello'", inputs: [] }
+  formula = Formula { source: "note", inputs: [FieldId { type_name: "order", name: "note" }] }
   before.fields.put(("order", "greeting"), Field { kind: :text, formula })
   for id in ["first", "second"] { before.records.put(("order", id), Record {}) }
   before.cells.put(("order", "replaces", "second"), link_to("first"))
@@ -22,8 +22,8 @@ fn is_allowed(role: Role, make_edit: fn(edit State)) -> Bool {
 }
 
 test "only administrators change types and fields" {
-  expect is_allowed(:administrator, state => state.fields.remove(note))
-  expect not is_allowed(:editor, state => state.fields.remove(note))
+  expect is_allowed(:administrator, state => state.fields.remove(("order", "greeting")))
+  expect not is_allowed(:editor, state => state.fields.remove(("order", "greeting")))
   expect is_allowed(:administrator, state => state.types.remove("order"))
   expect not is_allowed(:editor, state => state.types.remove("order"))
 }
@@ -80,4 +80,13 @@ test "nobody types over a computed value" {
   typed = Cell { value: :text("hi"), entry: Entry { by: "ann", at: Moment.epoch() } }
   expect is_allowed(:owner, state => state.cells.put(("order", "note", "first"), typed))
   expect not is_allowed(:owner, state => state.cells.put(("order", "greeting", "first"), typed))
+}
+
+test "a formula reads only fields that exist" {
+  expect not is_allowed(:owner, state => state.fields.remove(note))
+  formula = Formula { source: "size", inputs: [FieldId { type_name: "order", name: "size" }] }
+  expect not is_allowed(:owner, state => state.fields.put(("order", "x"), Field {
+    kind: :text,
+    formula,
+  }))
 }
