@@ -1,5 +1,8 @@
 // These tests run the real server on a simulated network, disk and clock.
 import json
+import tasks
+import server/access_test { Customer }
+import server/request_search
 import server/scenarios { Reply, TestClient, anonymous, as_user, kill, start }
 
 with scenarios
@@ -317,4 +320,122 @@ test "a type can be deleted once it's empty and no other type uses it" {
     expect owner.delete("/types/line").status() == 204
     expect owner.post("/types", `{"name":"line"}`).json_at("fields") == `{}`
   })
+}
+
+// `simulate` runs these many times. With `only: []`, just the order of the server's tasks changes.
+test "two formulas that would only loop together aren't both accepted" {
+  with_server(() => {
+    owner = open_shop()
+    for field in ["x", "y"] { _ = put_formula(owner, "line", field, "1") }
+    pairs = [("x", "y + 1"), ("y", "x + 1")]
+    statuses = simulate(
+      only: [],
+      () => tasks.map_index(2, i => put_formula(owner, "line", pairs[i].0, pairs[i].1).status()),
+    )
+    expect statuses.sorted() == [200, 409]
+  })
+}
+
+test "a record isn't both deleted and linked to" {
+  with_server(() => {
+    owner = open_shop_with_totals()
+    (order, line) = (add(owner, "order", ""), add(owner, "line", ""))
+    statuses = simulate(only: [], () => tasks.map_index(2, i => match i {
+      0 => owner.delete("/types/order/records/{order}").status()
+      else => owner.patch("/types/line/records/{line}", values("'order':'{order}'")).status()
+    }))
+
+    expect statuses == [200, 400] or statuses == [409, 200]
+  })
+}
+
+// Each run has another fault: a crash, a power loss, a full disk or a failed sync.
+test "whatever fails while editors work at once, totals are right and a retry counts once" {
+  set_time_limit(120s)
+  with_server(() => {
+    owner = open_shop_with_totals()
+    (ann, bo) = (add(owner, "customer", ""), add(owner, "customer", ""))
+    order = add(owner, "order", "'customer':'{ann}','paid':true")
+    replies = simulate(() => tasks.map_index(3, i => work_on_order(owner, i, order, bo)))
+
+    lines = owner.get("/types/line/records")
+    for reply in replies[1..] {
+      if reply.end is :status(201) { expect lines.contains(reply.text_at("id")) }
+    }
+
+    buyer = owner.get("/types/order/records/{order}").text_at("values.customer")
+    if replies[0].end is :status(200) { expect buyer == bo }
+    for customer in [ann, bo] {
+      expect spent(owner, customer)
+        == if customer == buyer { "{lines.int_at("items.size") * 3}" } else { "0" }
+    }
+
+    for i in 0..3 {
+      expect work_on_order(owner, i, order, bo).status() == if i == 0 { 200 } else { 201 }
+    }
+
+    expect spent(owner, ann) == "0" and spent(owner, bo) == "6"
+  })
+}
+
+// Job 0 moves the order to `buyer`, and each of the others adds a line that's worth 3.
+fn work_on_order(editor: TestClient, job: Int, order: Str, buyer: Str) -> Reply {
+  client = editor.with_header("idempotency-key", "job-{job}")
+  if job == 0 {
+    return client.patch("/types/order/records/{order}", values("'customer':'{buyer}'"))
+  }
+
+  client.post("/types/line/records", values("'order':'{order}','price':1.5,'quantity':2"))
+}
+
+fn spent(viewer: TestClient, customer: Str) -> Text {
+  viewer.get("/types/customer/records/{customer}").text_at("values.spent")
+}
+
+// Sends one request that works to each route that the next two tests couldn't guess one for.
+fn set_up_team(name: Str) -> Customer {
+  admin = member_in_role("{name}_admin", :administrator)
+  (editor, viewer) =
+    (member_in_role("{name}_editor", :editor), member_in_role("{name}_viewer", :viewer))
+  spare = member_in_role("{name}_spare", :editor)
+  type_name = "t_{name.lower_ascii()}"
+  _ = admin.post("/types", json.object().put("name", type_name).finish())
+  define(admin, type_name, "note", `{"kind":"text"}`)
+  define(admin, type_name, "due", `{"kind":"date"}`)
+  define(admin, type_name, "done", `{"kind":"boolean"}`)
+  define(admin, type_name, "size", `{"kind":"number"}`)
+  define(
+    admin,
+    type_name,
+    "parent",
+    json.object().put("kind", "link").put("to", type_name).finish(),
+  )
+  _ = put_formula(admin, type_name, "share", "size / sum({type_name}.parent, size)")
+  parent = add(editor, type_name, "'note':'{name}','size':1")
+  child = add(editor, type_name, "'size':2")
+  _ = editor.patch("/types/{type_name}/records/{child}", values("'parent':'{parent}'"))
+  _ = viewer.get("/types/{type_name}/records/{parent}/explain/share")
+
+  schema_writes = "POST PUT DELETE /types/* except /types/:type_name/records/*"
+  Customer {
+    people: [admin, editor, viewer],
+    leavers: [(spare, spare.new_request("POST", "/logout", ""))],
+    refused: [
+      (viewer, "POST PUT PATCH DELETE /types/*"),
+      (editor, schema_writes),
+      (viewer, "/members/*"),
+      (editor, "/members/*"),
+    ],
+  }
+}
+
+// This finds each route by itself, including any that's added later.
+test "each route refuses strangers, and the roles that it isn't for" {
+  set_time_limit(5m)
+  access_test.run(with_server, set_up_team, [:shared("/*")])
+}
+
+// This sends thousands of generated requests, and fails if one panics or gets a 500.
+test "no sequence of requests breaks a rule" (seed: request_search.Seed) {
+  request_search.run(with_server, seed, set_up_team)
 }
