@@ -16,10 +16,18 @@ import ./record_routes
 import ./schema_routes
 import ./state { database }
 
+// An edit or a formula is saved in one change with all that follows from it, so that nobody sees a
+// stale value. One price may reach every order, so these routes get far more than the usual limits.
+const recalculating = http.Options { cpu: 20s, time_limit: 60s, memory: 1 << 30, max_body: 4 << 20 }
+const store_options = saved_state.Options { max_change_bytes: 256 << 20 }
+
 fn add_routes(edit router: http.Router<Text>) {
   accounts.add_routes(edit router)
-  schema_routes.add_routes(edit router)
-  record_routes.add_routes(edit router)
+  router.with(recalculating, group => {
+    schema_routes.add_routes(edit group)
+    record_routes.add_routes(edit group)
+  })
+
   explanation_routes.add_routes(edit router)
   router.health("/healthz", () => true)
 }
@@ -39,7 +47,7 @@ fn main() {
 
   // Check the settings first, since opening the data may upgrade it, and that can't be undone.
   http_config.validate(host)
-  with saved_state.Store = database.open() {
+  with saved_state.Store = database.open(store_options) {
     members.add_admin_from_env("OWNER_NAME", "OWNER_PASSWORD", database, role: Role.owner.rank)
     cores.each(config.core_count(port), _ => {
       http.serve(

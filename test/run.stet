@@ -2,11 +2,18 @@
 import exec
 import json { Json }
 import settings
+import tasks
 import web
 
 data Login is Json { name: Text, password: Text }
 data Session is Json { token: Text }
+data Change is Json { field: Text }
+data Edited is Json { id: Text, changes: List<Change>, recomputed: Int }
+data Record is Json { values: Map<Text, Text> }
+data Explanation is Json { is_complete: Bool }
 
+const editors = 40
+const lines = 100_000
 const owner = Login { name: "owner", password: "a long password" }
 
 // Starts the server, and waits until it says that it's ready.
@@ -27,12 +34,73 @@ fn start() -> exec.Child {
   server
 }
 
+fn send<T: Json + Owned>(api: web.Client, method: Literal, path: Url, body: Str) -> T {
+  response = api.request(path, web.Request { method, body: :json(body) })
+  json.decode<T>(response.body)
+}
+
+fn define(api: web.Client, type_name: Str, field: Str, definition: Str) {
+  _ = send<json.Tree>(api, "PUT", "/types/{type_name}/fields/{field}", definition)
+}
+
+fn add(api: web.Client, type_name: Str, take values: json.Writer) -> Text {
+  send<Edited>(
+    api,
+    "POST",
+    "/types/{type_name}/records",
+    json.object().object("values", values).finish(),
+  ).id
+}
+
+fn check_total(api: web.Client, order: Str, expected: Str) {
+  total = api.get_json<Record>("/types/order/records/{order}").values["total"]
+  if total != expected { panic("the order's total is wrong") }
+}
+
+// One order has 100,000 lines, all for one product, whose price then changes.
 fn main() {
   url = settings.url("URL") else panic("URL isn't set")
-  var api = web.Client { site: web.site(url) }, server = start()
+  var api = web.Client { site: web.site(url), timeout: 60s }, server = start()
   token = api.post_json<Session>("/login", json.encode(owner)).token
   api.auth = web.bearer_from_secret(copy token, url)
-  _ = api.post_json<json.Tree>("/types", `{"name":"order"}`)
+  for name in ["order", "line", "product"] {
+    _ = send<json.Tree>(api, "POST", "/types", json.object().put("name", name).finish())
+  }
 
+  define(api, "product", "price", `{"kind":"number"}`)
+  define(api, "line", "order", `{"kind":"link","to":"order"}`)
+  define(api, "line", "product", `{"kind":"link","to":"product"}`)
+  define(api, "line", "amount", `{"kind":"number","formula":"3 * product.price"}`)
+  order = add(api, "order", json.object())
+  product = add(api, "product", json.object().put("price", "0.1"))
+  _ = tasks.map_index(
+    editors,
+    _ => for _ in 0..lines / editors {
+      _ = add(api, "line", json.object().put("order", order).put("product", product))
+    },
+  )
+
+  define(api, "order", "total", `{"kind":"number","formula":"sum(line.order, amount)"}`)
+  define(api, "line", "share", `{"kind":"number","formula":"amount / order.total"}`)
+  check_total(api, order, "30000")
+
+  // The price, each amount and the total change. Each share is worked out, and comes out the same.
+  edited =
+    send<Edited>(api, "PATCH", "/types/product/records/{product}", `{"values":{"price":0.07}}`)
+  if edited.changes.size != lines + 2 or edited.recomputed != 2 * lines + 1 {
+    panic("the edit didn't reach just what depends on it")
+  }
+
+  if api.get_json<Explanation>("/types/order/records/{order}/explain/total").is_complete {
+    panic("a long explanation should be cut short")
+  }
+
+  // The longest formula, which is also the deepest.
+  deepest = json.object().put("kind", "number").put("formula", "1" + "+1".repeat(999)).finish()
+  define(api, "order", "deepest", deepest)
+
+  _ = exec.stop(server, :kill, 0s)
+  server = start()
+  check_total(api, order, "21000")
   if exec.stop(server, :term, 10s) is not :exited(0) { panic("the server didn't stop cleanly") }
 }
