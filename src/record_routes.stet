@@ -95,6 +95,7 @@ fn entry_for(tx: Tx) -> Entry { Entry { by: tx.user_id, at: tx.now } }
 
 fn create(editor: Editor, request: Request, type_name: Str, sent: Sent) -> Response {
   database.write(request, editor.caller, (state, tx) => answer(() => {
+    access.permit(tx, :editor)
     record = RecordId { type_name, id: tx.new_id() }
     values = sent.read(state, type_name)
     http.json_of(201, Edited.of(record, records.create(edit state, record, values, entry_for(tx))))
@@ -104,6 +105,7 @@ fn create(editor: Editor, request: Request, type_name: Str, sent: Sent) -> Respo
 fn update(editor: Editor, request: Request, type_name: Str, id: Str, sent: Sent) -> Response {
   record = RecordId { type_name, id }
   database.write(request, editor.caller, (state, tx) => answer(() => {
+    access.permit(tx, :editor)
     values = sent.read(state, type_name)
     http.json_of(200, Edited.of(record, records.update(edit state, record, values, entry_for(tx))))
   }))
@@ -111,7 +113,8 @@ fn update(editor: Editor, request: Request, type_name: Str, id: Str, sent: Sent)
 
 fn delete(editor: Editor, request: Request, type_name: Str, id: Str) -> Response {
   record = RecordId { type_name, id }
-  database.write(request, editor.caller, (state, _) => answer(() => {
+  database.write(request, editor.caller, (state, tx) => answer(() => {
+    access.permit(tx, :editor)
     http.json_of(200, Edited.of(record, records.delete(edit state, record)))
   }))
 }

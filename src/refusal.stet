@@ -4,6 +4,7 @@ import json { Json }
 import server/http { Response }
 
 pub table Reason | status: u16 {
+  forbidden      | 403
   not_found      | 404
   taken          | 409
   in_use         | 409

@@ -75,7 +75,8 @@ fn show_type(_: SignedIn<Text>, request: Request, type_name: Str) -> Response {
 data NewType is Json { name: Name }
 
 fn add_type(caller: Administrator, request: Request, new: NewType) -> Response {
-  database.write(request, caller, (state, _) => answer(() => {
+  database.write(request, caller, (state, tx) => answer(() => {
+    access.permit(tx, :administrator)
     schema.add_type(edit state, new.name)
     Created(TypeView.of(state, new.name)).respond()
   }))
@@ -91,7 +92,8 @@ fn define_field(
   field: Str,
   definition: Definition,
 ) -> Response {
-  database.write(request, caller, (state, _) => answer(() => {
+  database.write(request, caller, (state, tx) => answer(() => {
+    access.permit(tx, :administrator)
     name = Name.of(field) else fail Refusal(:bad_definition, "a formula couldn't spell that name")
     (id, kind) = (FieldId { type_name, name }, definition.field_kind())
     if definition.formula is some(source) {
@@ -105,14 +107,16 @@ fn define_field(
 }
 
 fn delete_field(caller: Administrator, request: Request, type_name: Str, field: Str) -> Response {
-  database.write(request, caller, (state, _) => answer(() => {
+  database.write(request, caller, (state, tx) => answer(() => {
+    access.permit(tx, :administrator)
     schema.delete_field(edit state, FieldId { type_name, name: field })
     http.empty(204)
   }))
 }
 
 fn delete_type(caller: Administrator, request: Request, type_name: Str) -> Response {
-  database.write(request, caller, (state, _) => answer(() => {
+  database.write(request, caller, (state, tx) => answer(() => {
+    access.permit(tx, :administrator)
     schema.delete_type(edit state, type_name)
     http.empty(204)
   }))

@@ -106,33 +106,26 @@ pub State is saved_state.Stored {
 
   fn rules(before: State, after: State, edit tx: Tx) {
     // A new table won't compile until it's listed here, and should get rules of its own.
-    State { types: _, fields: _, records: _, cells: _ } = after
+    State { types, fields, records, cells } = after
 
-    guard_roles(before, after, edit tx)
-    guard_references(before, after, edit tx)
+    is_administrator = tx.role >= Role.administrator.rank
+    by_administrator = types.all_changes(before.types, (_, _, _) => is_administrator)
+      and fields.all_changes(before.fields, (_, _, _) => is_administrator)
+    kept_schema = tx.keeps_rule("only administrators change types and fields", by_administrator)
+    proved require kept_schema
+
+    is_editor = tx.role >= Role.editor.rank
+    by_editor = records.all_changes(before.records, (_, _, _) => is_editor)
+      and cells.all_changes(before.cells, (_, _, _) => is_editor)
+    kept_records = tx.keeps_rule("viewers change no records", by_editor)
+    proved require kept_records
+
+    guard_values(before, after, edit tx)
     guard_quotas(before, after, edit tx)
   }
 }
 
-fn guard_roles(before: State, after: State, edit tx: Tx) {
-  is_administrator = tx.role >= Role.administrator.rank
-  by_administrator = after.types.all_changes(before.types, (_, _, _) => is_administrator)
-    and after.fields.all_changes(before.fields, (_, _, _) => is_administrator)
-  tx.guard_rule("only administrators change types and fields", by_administrator)
-
-  is_editor = tx.role >= Role.editor.rank
-  by_editor = after.records.all_changes(before.records, (_, _, _) => is_editor)
-    and after.cells.all_changes(before.cells, (_, _, _) => is_editor)
-  tx.guard_rule("viewers change no records", by_editor)
-
-  only_plain_is_entered = after.cells.all_changes(before.cells, ((type_name, name, _), _, now) => {
-    now?.entry is none or after.fields.get((type_name, name))?.formula is none
-  })
-
-  tx.guard_rule("nobody types over a computed value", only_plain_is_entered)
-}
-
-fn guard_references(before: State, after: State, edit tx: Tx) {
+fn guard_values(before: State, after: State, edit tx: Tx) {
   kind_is_kept = after.fields.all_changes(before.fields, (_, was, now) => {
     was is none or now is none or was?.kind == now?.kind
   })
@@ -146,6 +139,12 @@ fn guard_references(before: State, after: State, edit tx: Tx) {
   })
 
   tx.guard_rule("a value belongs to a record, and is of its field's kind", values_fit)
+
+  only_plain_is_entered = after.cells.all_changes(before.cells, ((type_name, name, _), _, now) => {
+    now?.entry is none or after.fields.get((type_name, name))?.formula is none
+  })
+
+  tx.guard_rule("nobody types over a computed value", only_plain_is_entered)
 
   targets_exist = after.cells.all_changes(before.cells, (_, _, now) => {
     if now?.value is some(:link(target)) { after.records.has(target.key()) } else { true }
