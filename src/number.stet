@@ -87,6 +87,7 @@ pub fn sum(terms: [Number]) -> Number {
 }
 
 pub fn Number.times(self, other: Number) -> Number {
+  claim if fraction_fits(@units * other.units, 1_000_000_000_000) { succeeds }
   claim if succeeds {
     is_nearest(result.units, @units * other.units, 1_000_000_000_000)
   }
@@ -96,6 +97,7 @@ pub fn Number.times(self, other: Number) -> Number {
 
 pub fn Number.divided_by(self, divisor: Number) -> Number {
   claim (fails Problem.division_by_zero) == (divisor.units == 0)
+  tested claim if fraction_fits(@units * 1_000_000_000_000, divisor.units) { succeeds }
   claim if succeeds {
     is_nearest(result.units, @units * 1_000_000_000_000, divisor.units)
   }
@@ -117,6 +119,12 @@ pub fn Number.rounded(self, kept_places: Int) -> Number {
 
 // Whether this many trillionths have at most 18 digits before the point.
 spec fn fits(units: Int) -> Bool { units.abs() < 1_000_000_000_000_000 * 1_000_000_000_000_000 }
+
+// The same for an exact fraction, whichever way it's rounded.
+spec fn fraction_fits(numerator: Int, denominator: Int) -> Bool {
+  largest = 1_000_000_000_000_000 * 1_000_000_000_000_000 - 1
+  denominator != 0 and numerator.abs() <= largest * denominator.abs()
+}
 
 // Whether no whole number is nearer than `answer` to the exact fraction.
 spec fn is_nearest(answer: Int, numerator: Int, denominator: Int) -> Bool {

@@ -9,6 +9,11 @@ import ./value { Value }
 
 // An operand that's an error makes the result the same error.
 pub fn apply(operation: Operation, operands: [Value]) -> Value {
+  // Whatever is divided by zero, even a blank, the result is never a number or a blank.
+  claim if operation is :divide and operands is [_, :number(divisor)] and divisor.units == 0 {
+    result is :error(_)
+  }
+
   if operands.first_where(operand => operand is :error(_)) is some(problem) { return problem }
   calculate(operation, operands) catch problem { :error(problem) }
 }
