@@ -13,3 +13,19 @@
 5. A sum is exact. A division by zero or a number that's too large shows as an error, and never as a wrong number.
 6. Only administrators change types and formulas, only editors and administrators change records, and nobody types over a computed value.
 7. An edit is saved together with all that follows from it, or not at all.
+
+## Other rules
+- Every member may read every record. Nobody signs up by themselves, and what a removed member entered stays.
+- A name is 1 to 64 of a-z, 0-9 and _, starts with a letter, and isn't `and`, `or`, `not`, `true`, `false` or `where`.
+- A field keeps its name and kind, and stays plain or computed, until it's deleted. A link is always plain, and leads to at most one record.
+- A value depends on all that its formula names, in both branches of a condition. If it's recomputed and comes out the same, what reads it isn't recomputed.
+- There's no `today()`, since a value would go stale without any edit.
+- A number that's entered with too many digits is refused, and not rounded. Trailing zeros aren't kept, so 1.50 comes back as "1.5". `round` sends ties away from zero.
+- Arithmetic, `min`, `max` and the date functions give a blank if they're given one, and so does a path through a blank link. A blank divided by zero is still an error.
+- A blank counts as false in a condition, and equals only a blank or false. `<`, `<=`, `>` and `>=` are false if either side is blank.
+- Empty text is blank, and text functions treat a blank as empty. Text is compared exactly and ordered by code point, and `length` counts code points.
+- An error spreads to whatever reads it, apart from `if_error`. A rollup with an error in any record that it includes is that error, taken from the lowest id. `if`, `and`, `or` and `coalesce` ignore an operand that they don't need.
+- A sum or a count of no records is 0. `add_months` ends on the month's last day if the day doesn't exist.
+- A new record's changes go from null, and a deleted record's go to null. Entering the value that a field already has changes nothing, not even who entered it.
+- Of two edits to the same field, the later one wins.
+- A repeat of a write whose reply was over 1 MiB gets 409 `already_done`, and not the list of changes.

@@ -1,3 +1,87 @@
 # Formula and rollup fields
 
-An HTTP service where administrators add formula fields that reach across linked records.
+An HTTP service for linked records whose totals look after themselves. Administrators define record types and formulas, editors change plain values and are told all that changed as a result, and viewers can ask how any value was reached.
+
+## Running it
+
+    stet build
+    OWNER_NAME=owner OWNER_PASSWORD='a long password' tmp/main
+
+It listens on `HOST` and `PORT` (127.0.0.1:8080), and keeps its data in the folder `DATA` (data/). The two `OWNER_` settings make the first account. In another shell:
+
+```sh
+get() { python3 -c "import json, sys; print(json.load(sys.stdin)['$1'])"; }
+token=$(curl -s 127.0.0.1:8080/login --json '{"name":"owner","password":"a long password"}' | get token)
+api() { curl -s -X "$1" "127.0.0.1:8080$2" -H "Authorization: Bearer $token" ${3:+--json} ${3:+"$3"}; echo; }
+
+api POST /types '{"name":"order"}'
+api POST /types '{"name":"line"}'
+api PUT /types/line/fields/order '{"kind":"link","to":"order"}'
+api PUT /types/line/fields/price '{"kind":"number"}'
+api PUT /types/order/fields/total '{"kind":"number","formula":"sum(line.order, price)"}'
+api PUT /types/line/fields/share '{"kind":"number","formula":"price / order.total"}'
+
+order=$(api POST /types/order/records '{"values":{}}' | get id)
+api POST /types/line/records '{"values":{"order":"'$order'","price":"19.99"}}'  # lists what changed
+api GET /types/order/records/$order/explain/total
+
+# This is refused, with "loop":["order.total","line.share","order.total"].
+api PUT /types/order/fields/total '{"kind":"number","formula":"sum(line.order, share)"}'
+```
+
+## Routes
+The roles are viewer, editor and administrator, and each may do all that the earlier ones may. An administrator can't change or remove another administrator, but the owner can.
+
+| Route | Who | What |
+|-|-|-|
+| `POST /login` | anyone | Takes `name` and `password`, and returns a bearer `token` |
+| `POST /logout`, `POST /password` | viewer | The second takes `old_password` and `password` |
+| `GET /types`, `GET /types/TYPE` | viewer | Types and their fields |
+| `GET /types/TYPE/records`, `GET /types/TYPE/records/ID` | viewer | Records, with plain and computed `values` |
+| `GET /types/TYPE/records/ID/explain/FIELD` | viewer | How the value was reached |
+| `POST /types/TYPE/records`, `PATCH /types/TYPE/records/ID` | editor | Takes `values`. Fields that are left out stay as they are, and null clears one |
+| `DELETE /types/TYPE/records/ID` | editor | Refused while another record links to it |
+| `POST /types`, `DELETE /types/TYPE` | administrator | The first takes `name`. A type can't be deleted while it has records or another type uses it |
+| `PUT /types/TYPE/fields/FIELD` | administrator | Takes `kind` (`number`, `text`, `date`, `boolean` or `link`), with `to` for a link or `formula` for a computed field. It can replace a formula, and returns how many values `changed` |
+| `DELETE /types/TYPE/fields/FIELD` | administrator | Deletes its values too. Refused while a formula reads it |
+| `GET /members`, `POST /members`, `PUT /members/ID/role`, `DELETE /members/ID` | administrator | A new member has a `name`, a `password` and a `role` |
+| `GET /healthz` | anyone | Whether it's up |
+
+- **Values.** A number is sent back as a string, such as `"19.99"`, and may be sent in as either. A date is `"2027-01-31"`, a link is a record's id, a blank is null, and an error is `{"error":"division_by_zero"}`. The other errors are `number_too_large`, `not_a_whole_number`, `no_such_date` and `text_too_long`.
+- **An edit** returns its record's `id`, the `changes` (each with `type`, `id`, `field`, `was` and `now`), and how many values were `recomputed`.
+- **An explanation** has `values`: the one you asked about, and then each one behind it. A computed one has its `formula` and `steps`, and a plain one says who `entered` it. After about 2,000 items it stops, with `is_complete` false. Then ask about a value that's missing, or pass a value's `next_step` as `?from_step=`.
+- **A list** has `items` and `next`, and takes `?limit=` and `?from=NEXT`.
+- **A refusal** has an `error` and a `message`. A bad formula also has a `position`, and a loop has `loop`.
+- A write that repeats an `Idempotency-Key` header isn't done twice.
+
+## Formulas
+| | |
+|-|-|
+| Values | `12.5`, `'text'` or `"text"` (double a quote to include it), `true`, `false` |
+| Fields | `price`, or through links, `order.customer.name` |
+| Rollups | `sum(line.order, price * quantity)` and `count(line.order)` cover the lines whose `order` is this record. Either may have a filter, as in `sum(order.customer where paid, total)`. Names inside are the linked record's fields |
+| Arithmetic | `+ - * /`, `round(n, places)`, `abs(n)`, `min(a, b)`, `max(a, b)` |
+| Text | `a & b`, `text(x)`, `upper(t)`, `lower(t)`, `trim(t)`, `length(t)`, `contains(t, part)` |
+| Dates | `date(2027, 1, 31)`, `d + days`, `d - days`, `d - e` (in days), `add_months(d, n)`, `year(d)`, `month(d)`, `day(d)` |
+| Conditions | `= != < <= > >=`, `and`, `or`, `not`, `if(test, a, b)`, `is_blank(x)`, `coalesce(x, fallback)`, `if_error(x, fallback)` |
+
+Nothing converts by itself, so write `'Total: ' & text(total)`. NOTES.md says how blanks and errors spread.
+
+## Sizes
+A number has up to 18 digits before the point and 12 after it. Text has up to 10,000 bytes, and a formula 2,000, with brackets about 70 deep. There may be 200 types, with 200 fields each.
+
+An edit is saved in one change with all that follows from it, and other writes wait for it. A rollup that's affected reads all of its records again, which took 0.1 s for 100,000. An edit that changed 100,000 values took about 1 s, and one that changed 900,000 took 9 s. One that needs over 20 s, 1 GiB of memory or 256 MiB of writes is refused whole. All the data is held in memory.
+
+## What's proved, and what isn't
+**Proved**
+- Adding, subtracting and summing numbers gives the exact answer if that fits, and `number_too_large` if it doesn't. Finding a rollup's terms, and reading and writing numbers as text, are only tested.
+- A product or a quotient that's given is as near to the exact one as 12 places allow, and a product that fits is always given. That a quotient which fits is always given is only tested.
+- The `/` operation gives an error whenever its divisor is zero.
+- No route lets someone below an administrator change a type or a field, or a viewer change a record or a value. This trusts the server library's sign-in and store.
+
+**Checked on every write,** which saves nothing if one fails: a value is of its field's kind, a link leads to a record, a formula's fields exist, a field keeps its kind, and nobody types over a computed value.
+
+**Only tested**
+- Every value equals a full recalculation, an edit lists exactly what changed, it recomputes only as many values as depend on it, and a formula is refused for a loop just when it has one, which is shown. Random edits, moves, deletions and formulas are compared with a separate, slow model.
+- The parser, the type checker, each function and the explanations. Every operation is tried on sample values of every kind that the type checker accepts.
+- Crashes, disk faults, retries and editors who work at once, in simulation, and an order of 100,000 lines on the built server.
