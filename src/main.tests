@@ -437,5 +437,6 @@ test "each route refuses strangers, and the roles that it isn't for" {
 
 // This sends thousands of generated requests, and fails if one panics or gets a 500.
 test "no sequence of requests breaks a rule" (seed: request_search.Seed) {
+  set_time_limit(120s)
   request_search.run(with_server, seed, set_up_team)
 }
