@@ -79,7 +79,7 @@ An edit is saved in one change with all that follows from it, and other writes w
 - The `/` operation gives an error whenever its divisor is zero.
 - No route lets someone below an administrator change a type or a field, or a viewer change a record or a value. This trusts the server library's sign-in and store.
 
-**Checked on every write,** which saves nothing if one fails: a value is of its field's kind, a link leads to a record, a formula's fields exist, a field keeps its kind, and nobody types over a computed value.
+**Checked on every write,** which saves nothing if one fails: a value is of its field's kind, a link leads to a record, a formula's fields exist, a field keeps its kind, and nobody types over a computed value or clears one.
 
 **Only tested**
 - Every value equals a full recalculation, an edit lists exactly what changed, it recomputes only as many values as depend on it, and a formula is refused for a loop just when it has one, which is shown. Random edits, moves, deletions and formulas are compared with a separate, slow model.

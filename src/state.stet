@@ -2,6 +2,7 @@
 import server/saved_state { Tx }
 import server/store
 import ./access { Role }
+import ./evaluation
 import ./names { FieldId, RecordId }
 import ./syntax { Expr, Source }
 import ./value { Kind, Value }
@@ -145,6 +146,7 @@ fn guard_values(before: State, after: State, edit tx: Tx) {
   })
 
   tx.guard_rule("nobody types over a computed value", only_plain_is_entered)
+  tx.guard_rule("nobody clears a computed value", cleared_values_are_blank(before, after))
 
   targets_exist = after.cells.all_changes(before.cells, (_, _, now) => {
     if now?.value is some(:link(target)) { after.records.has(target.key()) } else { true }
@@ -163,6 +165,24 @@ fn guard_values(before: State, after: State, edit tx: Tx) {
   })
 
   tx.guard_rule("a formula reads only fields that exist", inputs_exist)
+}
+
+// A blank isn't stored, so it has no entry to show that somebody typed it. Instead, each computed
+// value that has gone is worked out again, unless its record or its field went too.
+fn cleared_values_are_blank(before: State, after: State) -> Bool {
+  var cleared = Map<FieldId, List<RecordId>>()
+  _ = after.cells.all_changes(before.cells, ((type_name, name, id), _, now) => {
+    if now is none and after.records.has((type_name, id)) {
+      cleared.get_or_insert(FieldId { type_name, name }, []).push(RecordId { type_name, id })
+    }
+
+    true
+  })
+
+  cleared.all((field, records) => {
+    expr = (after.fields.get(field.key())?.formula else return true).expr()
+    records.all(record => evaluation.evaluate(after, record, expr) is :blank)
+  })
 }
 
 fn guard_quotas(before: State, after: State, edit tx: Tx) {

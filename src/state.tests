@@ -15,6 +15,10 @@ fn is_allowed(role: Role, make_edit: fn(edit State)) -> Bool {
   before.fields.put(("order", "greeting"), Field { kind: :text, formula })
   for id in ["first", "second"] { before.records.put(("order", id), Record {}) }
   before.cells.put(("order", "replaces", "second"), link_to("first"))
+  for field in ["note", "greeting"] {
+    before.cells.put(("order", field, "second"), Cell { value: :text("hey") })
+  }
+
   var after = copy before, tx = saved_state.fake_tx("ann", Moment.epoch(), role: role.rank)
   make_edit(edit after)
   saved_state.run_rules(before, after, edit tx)
@@ -80,6 +84,18 @@ test "nobody types over a computed value" {
   typed = Cell { value: :text("hi"), entry: Entry { by: "ann", at: Moment.epoch() } }
   expect is_allowed(:owner, state => state.cells.put(("order", "note", "first"), typed))
   expect not is_allowed(:owner, state => state.cells.put(("order", "greeting", "first"), typed))
+}
+
+test "nobody clears a computed value, but it goes with its input, its record or its field" {
+  expect not is_allowed(:owner, state => state.cells.remove(("order", "greeting", "second")))
+  expect is_allowed(:owner, state => {
+    state.cells.remove(("order", "greeting", "second"))
+    match each(0..3) {
+      0 => state.cells.remove(("order", "note", "second"))
+      1 => state.records.remove(("order", "second"))
+      else => state.fields.remove(("order", "greeting"))
+    }
+  })
 }
 
 test "a formula reads only fields that exist" {
