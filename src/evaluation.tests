@@ -108,6 +108,36 @@ test "a rollup covers the linked records that pass its filter, and skips blanks"
   expect on_order("sum(line.order, 400000000000000000)") == "number_too_large"
 }
 
+test "a rollup with different errors is the error of the lowest id that it includes" {
+  // A quantity of 0 divides by zero, 0.5 isn't a number of places, and 2 is fine.
+  faulty = "round(1 / quantity, quantity)"
+  (source, without_zero) = each(
+    ("sum(line.order, {faulty})", "sum(line.order where quantity != 0, {faulty})"),
+    (
+      "count(line.order where {faulty} > 0)",
+      "count(line.order where quantity != 0 and {faulty} > 0)",
+    ),
+    (
+      "sum(line.order where 1 / quantity > 0, {faulty})",
+      "sum(line.order where quantity != 0, {faulty})",
+    ),
+  )
+
+  (zero, half) = each(("2", "3"), ("3", "2"))
+  var state = empty_shop()
+  _ = save(edit state, "order 1", "")
+  var lines = [("1", "2"), (zero, "0"), (half, "0.5")]
+  if each(false, true) { lines.reverse() }  // The order of entry doesn't matter.
+  for (id, quantity) in lines {
+    _ = save(edit state, "line {id}", "'order':'1','quantity':{quantity}")
+  }
+
+  expect shown(evaluate(state, record("order 1"), syntax.parse(source)))
+    == if zero < half { "division_by_zero" } else { "not_a_whole_number" }
+  expect shown(evaluate(state, record("order 1"), syntax.parse(without_zero)))
+    == "not_a_whole_number"
+}
+
 // One or two of each kind, with a blank and an error among them.
 const samples: List<Text> = [
   "-1.5", "0", "999999999999999999", "discount", "1 / 0", "'ß'", "''", "placed",
