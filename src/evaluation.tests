@@ -1,4 +1,6 @@
-import ./shop { empty_shop, record, save, shown }
+import ./model_functions { Datum, functions }
+import ./shop { empty_shop, from_model, in_model, record, save, shown }
+import ./state { Cell }
 import ./syntax
 import ./typing
 
@@ -165,4 +167,34 @@ test "whatever the type checker accepts gives a value of the kind that it said" 
   }
 
   expect accepted > 0
+}
+
+test "each operator and function agrees with the model, on every mix of sample values" {
+  function = functions[each(0..functions.size)]
+  var lists: List<List<Datum>> = [[]]
+  for index, sort in function.takes {
+    (usual, extreme) = model_functions.samples(sort)
+    error = Datum.error(["text_too_long", "no_such_date", "number_too_large"][index])
+    lists = lists.flat_map(list => (usual + extreme + [:blank, error]).map(last => list + [last]))
+  }
+
+  names: List<Text> = ["x", "y", "z"]
+  expr = syntax.parse(function.written(names[..function.takes.size]))
+  for operands in lists {
+    var state = State {}
+    for index, operand in operands {
+      state.cells.put(("a", names[index], "1"), Cell { value: from_model(operand) })
+    }
+
+    expect in_model(evaluate(state, record("a 1"), expr)) == function.of(operands)
+  }
+}
+
+test "the model has every operation" {
+  used = Set.of(functions.filter_map(function => {
+    form = syntax.parse(function.written(function.takes.map(_ => "x"))).form
+    if form is :apply(operation, _) { operation } else { none }
+  }))
+
+  expect used == Set.of(Operation.all)
 }

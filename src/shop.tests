@@ -1,6 +1,9 @@
 // A small schema that the tests of formulas share.
 import json
+import ./model_functions { Datum }
 import ./names { FieldId, RecordId }
+import ./number { Number }
+import ./problem { Problem }
 import ./recalculation { Outcome }
 import ./records
 import ./value_json
@@ -61,6 +64,30 @@ pub fn shown(value: Value) -> Text {
     :blank => "blank"
     :error(problem) => problem.name
     else => value_json.write(value).text().replace("\"", "")
+  }
+}
+
+pub fn in_model(value: Value) -> Datum {
+  match value {
+    :blank => :blank
+    :number(number) => :number(number.units)
+    :text(text) => :text(text)
+    :date(date) => :date(date)
+    :boolean(is_true) => :boolean(is_true)
+    :link(target) => :link("{target.type_name} {target.id}")
+    :error(problem) => :error(problem.name)
+  }
+}
+
+pub fn from_model(datum: Datum) -> Value {
+  match datum {
+    :blank => :blank
+    :number(units) => :number(Number { units })
+    :text(text) => Value.of_text(text)
+    :date(date) => :date(date)
+    :boolean(is_true) => :boolean(is_true)
+    :link(name) => :link(record(name))
+    :error(name) => :error(Problem.from_name(name) else panic("that's an error's name"))
   }
 }
 
