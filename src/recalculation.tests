@@ -1,160 +1,93 @@
-// Takes the same random steps in the real State and in the model, and compares them after each.
-import random { Rng }
-import ./model { Model, formula_names, pick, random_term, type_of, types }
-import ./records
-import ./refusal { Refusal }
-import ./schema
-import ./shop { record, save, shown }
-import ./syntax { Source }
+// Compares the real State with the model after each random step.
+import random
+import ./model { Sheet, Spot, Term }
+import ./model_functions { Datum, functions }
+import ./model_pair { Pair, Taken }
+import ./shop { in_model }
+import ./problem { Problem }
 
-type Pair { state: State, model: Model }
+const steps = 150
 
-fn Pair.new() -> Pair {
-  var state = State {}
-  for name in types { schema.add_type(edit state, name) }
-  for type_name in types {
-    for name in ["p", "q"] {
-      schema.define_plain(edit state, FieldId { type_name, name }, :number)
-    }
-
-    for target in types {
-      schema.define_plain(edit state, FieldId { type_name, name: "to_{target}" }, :link(target))
-    }
-  }
-
-  Pair { state, model: Model {} }
-}
-
-// Creates or edits a record, setting several fields at once. Returns none if it was rightly
-// refused.
-fn Pair.save(edit self, edit rng: Rng, name: Str) -> Outcome? {
-  var members = List<Text>(), has_targets = true
-  edit values = @model.records.get_or_insert(name, Map())
-  for field in ["p", "q", "to_a", "to_b"] {
-    if rng.below(2) == 0 { continue }
-    n = rng.below(4) - 1
-    if n == -1 and (field.starts_with("to_") or rng.below(2) == 0) {
-      _ = values.swap_remove(field)
-      members.push("'{field}':null")
-    } else {
-      values[field] = n
-      members.push("'{field}':'{n}'")
-    }
-  }
-
-  for target in types {
-    if @model.records[name].get("to_{target}") is some(n)
-        and not @model.records.has("{target} {n}") {
-      has_targets = false
-    }
-  }
-
-  if has_targets { return save(edit @state, name, members.join(",")) }
-  expect save(edit @state, name, members.join(",")) fails Refusal { reason: :bad_value, .. }
-  none
-}
-
-fn Pair.delete(edit self, name: Str) -> Outcome? {
-  if not @model.records.has(name) { return none }
-  if types.any(child_type => @model.children(name, child_type).any(child => child != name)) {
-    expect records.delete(edit @state, record(name)) fails Refusal { reason: :in_use, .. }
-    return none
-  }
-
-  _ = @model.records.swap_remove(name)
-  records.delete(edit @state, record(name))
-}
-
-fn Pair.define(edit self, edit rng: Rng, id: FieldId) -> Outcome? {
-  term = random_term(edit rng, 2)
-  source = Source.of(term.source(id.type_name)) else panic("a random term is short")
-  @model.formulas["{id}"] = term
-  names_exist = @model.inputs("{id}").all(input => {
-    input.ends_with("p") or input.ends_with("q") or @model.formulas.has(input)
+fn compare(pair: Pair, before: Sheet, taken: Taken) {
+  after = pair.model.recalculated()
+  stored = Map.of(pair.state.cells.all().to_list(), (((type_name, field, id), cell)) => {
+    (("{type_name} {id}", field), in_model(cell.value))
   })
 
-  has_loop = @model.reaches("{id}", "{id}", 6)
-  outcome = schema.define_formula(edit @state, id, :number, source) catch refusal {
-    if not names_exist {
-      expect refusal.reason is :bad_formula
-    } else {
-      fields = refusal.loop else panic("only a loop is left to be refused")
-      expect fields.size >= 2 and fields.first() == "{id}" and fields.last() == "{id}"
-      for i in 1..fields.size { expect @model.inputs(fields[i - 1]).has(fields[i]) }
-    }
+  expect stored == after.values
 
-    return none
+  var expected = Map<Spot, (Datum, Datum)>()
+  for (record, field) in before.values.keys() + after.values.keys() {
+    (was, now) = (before.at(record, field), after.at(record, field))
+    if was != now { expected[(record, field)] = (was, now) }
   }
 
-  expect names_exist and not has_loop
-  outcome
-}
-
-// Deletes a formula field, unless that's rightly refused.
-fn Pair.undefine(edit self, id: FieldId) {
-  if not @model.formulas.has("{id}") { return }
-  if @model.formulas.any((field, _) => @model.inputs(field).has("{id}")) {
-    expect schema.delete_field(edit @state, id) fails Refusal { reason: :in_use, .. }
-    return
-  }
-
-  _ = @model.formulas.swap_remove("{id}")
-  schema.delete_field(edit @state, id)
-}
-
-// `redefined` is the field that the step gave a formula to, if any.
-fn Pair.compare(self, before: Model, outcome: Outcome, redefined: Text?) {
-  (was, now) = (before.values(), @model.values())
-  stored = Map.of(@state.cells.all().to_list(), (((type_name, field, id), cell)) => {
-    (("{type_name} {id}", field), shown(cell.value))
+  reported = Map.of(taken.outcome.changes, change => {
+    spot: Spot = ("{change.record.type_name} {change.record.id}", change.field)
+    (spot, (in_model(change.was), in_model(change.now)))
   })
 
-  expect stored == now
-
-  changed = Set.of((was.keys() + now.keys()).filter(key => was.get(key) != now.get(key)))
-  expected = changed.map(key => "{key}: {was.get(key) else "blank"} to {now.get(key) else "blank"}")
-  reported = outcome.changes.map(change => {
-    key: (Text, Text) = ("{change.record.type_name} {change.record.id}", change.field)
-    "{key}: {shown(change.was)} to {shown(change.now)}"
-  })
-
-  expect reported.sorted() == expected.sorted()
+  expect reported == expected and taken.outcome.changes.size == expected.size
 
   var needed = 0
-  for name, _ in @model.records {
-    for formula in formula_names {
-      field = "{type_of(name)}.{formula}"
-      term = @model.formulas.get(field) else continue
-      is_new = not before.records.has(name) or redefined == field
-      if is_new or @model.is_touched(before, changed, name, term) { needed += 1 }
-    }
+  for field, term in pair.model.formulas {
+    needed += after.of_type(field[..1]).count(record => {
+      is_new = not before.records.has(record) or taken.redefined == field
+      is_new or after.is_touched(before, record, term)
+    })
   }
 
-  expect outcome.recomputed == needed
+  expect taken.outcome.recomputed == needed
 }
 
 test "values, changes, work and refusals all match a full recalculation" (seed: u64) {
   set_time_limit(120s)
   var rng = random.new(seed), pair = Pair()
-  for _ in 0..100 {
-    type_name = pick(edit rng, types)
-    name = "{type_name} {rng.below(3)}"
-    id = FieldId { type_name, name: pick(edit rng, formula_names) }
-
-    if rng.below(20) == 0 { pair.undefine(id) }
-
-    // A refused step is thrown away, as it is by the store.
-    var next = copy pair, redefined: Text? = none
-    outcome = match rng.below(10) {
-      0..=3 => {
-        redefined = "{id}"
-        next.define(edit rng, id)
-      }
-      4 => next.delete(name)
-      else => next.save(edit rng, name)
-    }
-
-    next.compare(pair.model, outcome else continue, redefined)
-    pair = next
+  for _ in 0..steps {
+    if rng.below(15) == 0 { pair.delete_field(edit rng) }
+    before = pair.model.recalculated()
+    taken = pair.step(edit rng) else continue
+    compare(pair, before, taken)
   }
+}
+
+// Adds a word for each function and each sort of rollup that the term has.
+fn note_forms(term: Term, edit seen: Set<Text>) {
+  match term {
+    :call(function, operands) => {
+      seen.add("{function}")
+      for operand in operands { note_forms(operand, edit seen) }
+    }
+    :rollup(_, link, filter, amount) => {
+      verb = if amount is none { "count" } else { "sum" }
+      seen.add("{if filter is none { "whole" } else { "filtered" }} {verb}")
+      seen.add("rollup by {link}")
+    }
+    else => {}
+  }
+}
+
+// The test above would still pass if the draws were nearly all refused, or left something out.
+test "the random steps reach every function, rollup and error, and delete records" {
+  set_time_limit(120s)
+  var seen = Set<Text>(), deletions = 0
+  for seed in 0..40 {
+    var rng = random.new(u64(seed)), pair = Pair()
+    for _ in 0..steps {
+      records = pair.model.entered.records.size
+      taken = pair.step(edit rng) else continue
+      if pair.model.entered.records.size < records { deletions += 1 }
+      if taken.redefined is some(field) { note_forms(pair.model.formulas[field], edit seen) }
+      for change in taken.outcome.changes {
+        if change.now is :error(problem) { seen.add(problem.name) }
+      }
+    }
+  }
+
+  wanted = functions.map(function => "{function}")
+    + Problem.all.map(problem => "{problem.name}")
+    + ["whole sum", "filtered sum", "whole count", "filtered count"]
+    + ["rollup by to_a", "rollup by also_a"]
+  expect wanted.filter(word => not seen.has(word)) == []
+  expect deletions >= 80
 }

@@ -51,6 +51,11 @@ pub fn save(edit state: State, name: Str, members: Str) -> Outcome {
     values[field] = value_json.read(sent, kind) else panic("that's of the wrong kind")
   }
 
+  put_values(edit state, name, values)
+}
+
+pub fn put_values(edit state: State, name: Str, values: Map<Text, Value>) -> Outcome {
+  target = record(name)
   entry = Entry { by: "ed", at: Moment.epoch() }
   if state.records.has(target.key()) {
     records.update(edit state, target, values, entry)
