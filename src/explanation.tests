@@ -1,4 +1,7 @@
-import ./shop { define, empty_shop, record, save, shown }
+import random
+import ./model { Line, Sheet, Spot, type_of }
+import ./model_pair { Pair }
+import ./shop { define, empty_shop, in_model, record, save, shown }
 
 // Order 1 has that many lines, each for two of product 1.
 fn order_with_lines(count: Int) -> State {
@@ -69,4 +72,71 @@ test "an explanation that doesn't fit says so, and its steps can be fetched in p
   }
 
   expect steps == working_of(explain(state, of_order("total"), 0, 1_000)).steps
+}
+
+fn Place.in_model(self) -> Spot { ("{@record.type_name} {@record.id}", @field) }
+
+fn Step.in_model(self) -> Line {
+  Line {
+    record: "{@record.type_name} {@record.id}",
+    text: @text,
+    value: in_model(@value),
+    reads: @reads.map(place => place.in_model()),
+  }
+}
+
+// Compares one value of an explanation with the model's `sheet`, and returns what it reads.
+fn check_explained(pair: Pair, sheet: Sheet, explained: Explained) -> List<Spot> {
+  (name, field) = explained.place.in_model()
+  expect in_model(explained.value) == sheet.at(name, field)
+  term = pair.model.formulas.get("{type_of(name)}.{field}") else {
+    expect if explained.value is :blank {
+      explained.origin is :left_blank
+    } else {
+      explained.origin is :entered(Entry { by: "ed", .. })
+    }
+
+    return []
+  }
+
+  :computed(working) = explained.origin else panic("it has a formula")
+  lines = sheet.working(name, term)
+  expect working.formula == term.source() and working.next_step is none
+  expect working.steps.map(step => step.in_model()) == lines
+
+  // A formula that's just a constant has no steps.
+  expect term is :constant(_) or working.steps.last()?.value == explained.value
+  lines.flat_map(line => line.reads)
+}
+
+fn check_explanation(pair: Pair, sheet: Sheet, asked: Place) {
+  explanation = explain(pair.state, asked, 0, 1_000_000)
+  expect explanation.is_complete and explanation.values[0].place == asked
+
+  // It lists each value that was read once, and no others.
+  var wanted = Set.of([asked.in_model()])
+  for explained in explanation.values {
+    expect wanted.has(explained.place.in_model())
+    wanted.extend(check_explained(pair, sheet, explained))
+  }
+
+  listed = explanation.values.map(explained => explained.place.in_model())
+  expect Set.of(listed) == wanted and listed.size == wanted.size
+
+  // What it lists is enough: with all else that was entered rubbed out, the value is the same.
+  var bare = copy pair.model
+  bare.entered.values.retain((spot, _) => wanted.has(spot))
+  expect bare.recalculated().at(listed[0].0, listed[0].1) == in_model(explanation.values[0].value)
+}
+
+test "a drawn formula's steps end in its stored value, and list all that it read" (seed: u64) {
+  set_time_limit(120s)
+  var rng = random.new(seed), pair = Pair()
+  for _ in 0..100 {
+    taken = pair.step(edit rng) else continue
+    change = rng.choice(taken.outcome.changes) else continue
+    if not pair.state.records.has(change.record.key()) { continue }
+    asked = Place { record: change.record, field: change.field }
+    check_explanation(pair, pair.model.recalculated(), asked)
+  }
 }

@@ -109,6 +109,51 @@ fn Sheet.work_out(self, record: Str, term: Term) -> Datum {
   }
 }
 
+// A part of a formula, what it came to in `record`, and the values that it names.
+pub data Line { record: Text, text: Text, value: Datum, reads: List<Spot> }
+
+// Returns a line for each part of the term that's needed, apart from constants, after its own parts.
+pub fn Sheet.working(self, record: Str, term: Term) -> List<Line> {
+  var lines = List<Line>()
+  match term {
+    :constant(_) => return []
+    :field(_) | :through(_, _) => {}
+    :call(function, operands) => {
+      values = operands.map(operand => @work_out(record, operand))
+      for index, operand in operands {
+        if function.needs_next(values[..index]) { lines += @working(record, operand) }
+      }
+    }
+    :rollup(child_type, link, filter, amount) => for child in @children(record, child_type, link) {
+      text = "{child_type}.{link}"
+      lines.push(Line { record: child, text, value: :link(record), reads: [(child, link)] })
+      var last: Datum = :boolean(true)
+      for part in present(filter, amount) {
+        if last is not :boolean(true) { break }
+        lines += @working(child, part)
+        last = @work_out(child, part)
+      }
+
+      if last is :error(_) { break }
+    }
+  }
+
+  value = @work_out(record, term)
+  lines + [Line { record, text: term.source(), value, reads: @spots_on_path(record, term) }]
+}
+
+fn Sheet.spots_on_path(self, record: Str, term: Term) -> List<Spot> {
+  match term {
+    :field(name) => [(record, name)]
+    :through(link, rest) => {
+      var spots: List<Spot> = [(record, link)]
+      if @at(record, link) is :link(parent) { spots += @spots_on_path(parent, rest) }
+      spots
+    }
+    else => []
+  }
+}
+
 // Whether the term names a value of a record that's different than it was `before`, or rolls up
 // other records than it did.
 pub fn Sheet.is_touched(self, before: Sheet, record: Str, term: Term) -> Bool {
