@@ -75,7 +75,11 @@ pub data Sheet { records: Set<Text> = Set(), values: Map<Spot, Datum> = Map() }
 pub fn Sheet.at(self, record: Str, field: Str) -> Datum { @values.get((record, field)) else :blank }
 
 pub fn Sheet.set(edit self, record: Str, field: Str, datum: Datum) {
-  if datum is :blank { _ = @values.swap_remove((record, field)) } else { @values[(record, field)] = datum }
+  if datum is :blank {
+    _ = @values.swap_remove((record, field))
+  } else {
+    @values[(record, field)] = datum
+  }
 }
 
 pub fn Sheet.of_type(self, type_name: Str) -> List<Text> {
@@ -90,8 +94,11 @@ fn Sheet.work_out(self, record: Str, term: Term) -> Datum {
   match term {
     :constant(datum) => datum
     :field(name) => @at(record, name)
-    :through(link, rest) =>
-      if @at(record, link) is :link(parent) { @work_out(parent, rest) } else { :blank }
+    :through(link, rest) => if @at(record, link) is :link(parent) {
+      @work_out(parent, rest)
+    } else {
+      :blank
+    }
     :call(function, operands) => function.of(operands.map(operand => @work_out(record, operand)))
     :rollup(child_type, link, filter, amount) => {
       var total: i128 = 0
@@ -112,7 +119,8 @@ fn Sheet.work_out(self, record: Str, term: Term) -> Datum {
 // A part of a formula, what it came to in `record`, and the values that it names.
 pub data Line { record: Text, text: Text, value: Datum, reads: List<Spot> }
 
-// Returns a line for each part of the term that's needed, apart from constants, after its own parts.
+// Returns a line for each part of the term that's needed, apart from constants, after its own
+// parts.
 pub fn Sheet.working(self, record: Str, term: Term) -> List<Line> {
   var lines = List<Line>()
   match term {
@@ -160,16 +168,14 @@ pub fn Sheet.is_touched(self, before: Sheet, record: Str, term: Term) -> Bool {
   match term {
     :constant(_) => false
     :field(name) => @at(record, name) != before.at(record, name)
-    :through(link, rest) =>
-      @at(record, link) != before.at(record, link)
-        or (@at(record, link) is :link(parent) and @is_touched(before, parent, rest))
+    :through(link, rest) => @at(record, link) != before.at(record, link)
+      or (@at(record, link) is :link(parent) and @is_touched(before, parent, rest))
     :call(_, operands) => operands.any(operand => @is_touched(before, record, operand))
     :rollup(child_type, link, filter, amount) => {
       children = @children(record, child_type, link)
-      children != before.children(record, child_type, link)
-        or children.any(child => {
-          present(filter, amount).any(part => @is_touched(before, child, part))
-        })
+      children != before.children(record, child_type, link) or children.any(child => {
+        present(filter, amount).any(part => @is_touched(before, child, part))
+      })
     }
   }
 }
@@ -201,6 +207,9 @@ pub fn Model.inputs(self, field: Str) -> List<Text> {
 
 pub fn Model.depends_on_itself(self, field: Str) -> Bool {
   var behind = Set.of(@inputs(field))
-  for _ in 0..@formulas.size { behind.extend(behind.keys().flat_map(input => @inputs(input))) }
+  for _ in 0..@formulas.size {
+    behind.extend(behind.keys().flat_map(input => @inputs(input)))
+  }
+
   behind.has(field)
 }

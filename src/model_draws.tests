@@ -22,8 +22,14 @@ pub fn random_term(edit rng: Rng, model: Model, own: Str, sort: Sort, depth: Int
   if sort is :number and roll <= 4 {
     (child, link) = (pick(edit rng, types), pick(edit rng, names_of(plain_fields, :link(own))))
     var filter: Term? = none, amount: Term? = none
-    if rng.below(2) == 0 { filter = random_term(edit rng, model, child, :boolean, rng.below(depth)) }
-    if rng.below(4) > 0 { amount = random_term(edit rng, model, child, :number, depth - 1) }
+    if rng.below(2) == 0 {
+      filter = random_term(edit rng, model, child, :boolean, rng.below(depth))
+    }
+
+    if rng.below(4) > 0 {
+      amount = random_term(edit rng, model, child, :number, depth - 1)
+    }
+
     return :rollup(child, link, filter, amount)
   }
 

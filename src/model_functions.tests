@@ -29,10 +29,8 @@ pub fn samples(sort: Sort) -> (List<Datum>, List<Datum>) {
       [whole(31), whole(2028), :number(-one / 2), :number(1), :number(largest), :number(-largest)],
     )
     :text => ([:text("a"), :text("B"), :text("ab"), :text(" é ")], [:text("ß".repeat(2_600))])
-    :date => (
-      [day(2028, 1, 31), day(2028, 2, 29), day(2027, 12, 31)],
-      [day(0, 1, 1), day(9999, 12, 31)],
-    )
+    :date =>
+      ([day(2028, 1, 31), day(2028, 2, 29), day(2027, 12, 31)], [day(0, 1, 1), day(9999, 12, 31)])
     :boolean => ([:boolean(true), :boolean(true), :boolean(false)], [])
     :link(target) => (List.filled_by(3, id => Datum.link("{target} {id}")), [])
   }
@@ -94,8 +92,11 @@ pub fn Function.needs_next(self, earlier: [Datum]) -> Bool {
     "coalesce(#, #)" => first is :blank
     "(# and #)" => first is :boolean(true)
     "(# or #)" => first is :boolean(false) | :blank
-    "if(#, #, #)" =>
-      if earlier.size == 1 { first is :boolean(true) } else { first is :boolean(false) | :blank }
+    "if(#, #, #)" => if earlier.size == 1 {
+      first is :boolean(true)
+    } else {
+      first is :boolean(false) | :blank
+    }
     else => true
   }
 }
@@ -199,7 +200,9 @@ fn day(year: Int, month: Int, of_month: Int) -> Datum { date(Date.of(year, month
 
 fn date(found: Date?) -> Datum { :date(found else return :error("no_such_date")) }
 
-fn Datum.or_false(self) -> Datum { if self is :blank { :boolean(false) } else { self } }
+fn Datum.or_false(self) -> Datum {
+  if self is :blank { :boolean(false) } else { self }
+}
 
 // Returns -1, 0 or 1, or none if either is blank.
 fn compare(left: Datum, right: Datum) -> Int? {
