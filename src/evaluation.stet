@@ -1,4 +1,5 @@
 // Works out a checked formula for one record, from the values that are stored now.
+import ./meaning { at_end, combined, exactly, meaning, share, shares, total, units_of }
 import ./names { RecordId }
 import ./number { Number }
 import ./operations
@@ -10,15 +11,30 @@ import ./value { Value }
 pub type Observer = fn(RecordId, Expr, Value)
 
 pub fn evaluate(state: State, record: RecordId, expr: Expr) -> Value {
+  claim result == meaning(state, record, expr)
+
+  // A formula's + and - are exact, and its / never hides a zero.
+  claim if expr.form is :apply(operation, [left, right])
+      and meaning(state, record, left) is :number(a)
+      and meaning(state, record, right) is :number(b) {
+    match operation {
+      :add => result == exactly(a.units + b.units)
+      :subtract => result == exactly(a.units - b.units)
+      :divide => (result is :error(:division_by_zero)) == (b.units == 0)
+      else => true
+    }
+  }
+
   evaluate_observed(state, record, expr, (_, _, _) => {})
 }
 
 pub fn evaluate_observed(state: State, record: RecordId, expr: Expr, observe: Observer) -> Value {
+  claim result == meaning(state, record, expr)
+
   value: Value = match expr.form {
     :literal(literal) => literal
     :path(path) => follow(state, record, path)
-    :apply(operation, operands) =>
-      apply(operation, operands, operand => evaluate_observed(state, record, operand, observe))
+    :apply(operation, operands) => apply(state, record, operation, operands, observe)
     :rollup(rollup) => roll_up(state, record, rollup, observe)
   }
 
@@ -28,8 +44,12 @@ pub fn evaluate_observed(state: State, record: RecordId, expr: Expr, observe: Ob
 
 // A path through a blank link is blank.
 fn follow(state: State, record: RecordId, path: FieldPath) -> Value {
+  claim result == at_end(state, record, path, 0)
+
   var reached = record
-  for link in path.links {
+  for at, link in path.links {
+    invariant at_end(state, reached, path, at) == at_end(state, record, path, 0)
+
     :link(target) = state.value(reached, link) else return :blank
     reached = target
   }
@@ -38,19 +58,37 @@ fn follow(state: State, record: RecordId, path: FieldPath) -> Value {
 }
 
 // Conditions work out only the operands that they need, so `if(n = 0, 0, 1 / n)` is never an error.
-fn apply(operation: Operation, operands: [Expr], value_of: fn(Expr) -> Value) -> Value {
+fn apply(
+  state: State,
+  record: RecordId,
+  operation: Operation,
+  operands: [Expr],
+  observe: Observer,
+) -> Value {
+  claim result == combined(operation, operands.map(operand => meaning(state, record, operand)))
+
   if operation is not :choose | :both | :either | :coalesce | :if_error {
-    return operations.apply(operation, operands.map(value_of))
+    var values = List<Value>()
+    for at, operand in operands {
+      invariant values == operands[..at].map(each_one => meaning(state, record, each_one))
+
+      values.push(evaluate_observed(state, record, operand, observe))
+    }
+
+    prove values == operands.map(operand => meaning(state, record, operand))
+    return operations.apply(operation, values)
   }
 
-  first = value_of(operands[0])
+  first = evaluate_observed(state, record, operands[0], observe)
   match (operation, first) {
-    (:if_error, :error(_)) | (:coalesce, :blank) => value_of(operands[1])
+    (:if_error, :error(_)) | (:coalesce, :blank) =>
+      evaluate_observed(state, record, operands[1], observe)
     (:if_error | :coalesce, _) | (_, :error(_)) => first
-    (:choose, _) => value_of(operands[if first.is_true() { 1 } else { 2 }])
+    (:choose, _) =>
+      evaluate_observed(state, record, operands[if first.is_true() { 1 } else { 2 }], observe)
     (:both, _) if not first.is_true() => :boolean(false)
     (:either, :boolean(true)) => first
-    else => match value_of(operands[1]) {
+    else => match evaluate_observed(state, record, operands[1], observe) {
       :error(problem) => :error(problem)
       second => :boolean(second.is_true())
     }
@@ -59,9 +97,17 @@ fn apply(operation: Operation, operands: [Expr], value_of: fn(Expr) -> Value) ->
 
 // An error in any record that's included is the result, since a total without it would be wrong.
 fn roll_up(state: State, parent: RecordId, rollup: Rollup, observe: Observer) -> Value {
+  claim result == total(shares(state, state.linked(parent, rollup.link), rollup))
+
+  spec parts = shares(state, state.linked(parent, rollup.link), rollup)
+  proof each_child_has_a_share(state, state.linked(parent, rollup.link), rollup)
   var terms = List<Number>()
   link = Value.link(parent)
-  for child in state.children(parent, rollup.link) {
+  for at, child in state.children(parent, rollup.link) {
+    invariant every i in 0..at { parts[i] is not :error(_) }
+    invariant terms.sum(term => term.units) == parts[..at].sum(units_of)
+
+    prove parts[at] == share(state, child, rollup)
     observe(child, rollup.link_part, link)
     if rollup.filter is some(filter) {
       passes = evaluate_observed(state, child, filter, observe)
@@ -83,4 +129,15 @@ fn roll_up(state: State, parent: RecordId, rollup: Rollup, observe: Observer) ->
   }
 
   Value.number(number.sum(terms)) catch problem { :error(problem) }
+}
+
+proof fn each_child_has_a_share(state: State, children: [RecordId], rollup: Rollup) {
+  claim shares(state, children, rollup).size == children.size
+  claim every i, child in children {
+    shares(state, children, rollup)[i] == share(state, child, rollup)
+  }
+
+  if not children.is_empty() {
+    each_child_has_a_share(state, children[..children.size - 1], rollup)
+  }
 }

@@ -1,11 +1,9 @@
 // Says how a value was reached, by watching the evaluator work it out again.
 import ./evaluation
-import ./names { RecordId }
+import ./names { Place, RecordId }
 import ./state { Entry, Formula, State }
 import ./syntax { Expr }
 import ./value { Value }
-
-pub data Place { record: RecordId, field: Text }
 
 // One part of a formula, and what it came to in `record`. If the part names a field, `reads` has
 // the links that it followed and then that field.

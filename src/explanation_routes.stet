@@ -4,8 +4,8 @@ import json { Json, RawJson }
 import server/http { Request, Response, SignedIn }
 import server/members { Members }
 import server/verbs { Verbs }
-import ./explanation { Explained, Place, Step }
-import ./names { FieldId, RecordId }
+import ./explanation { Explained, Step }
+import ./names { FieldId, Place, RecordId }
 import ./records
 import ./refusal { answer }
 import ./schema

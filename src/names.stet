@@ -29,3 +29,6 @@ pub FieldId is Shown {
 pub data RecordId { type_name: Text, id: Text }
 
 pub fn RecordId.key(self) -> (Text, Text) { (@type_name, @id) }
+
+// Where a value is: one field of one record.
+pub data Place { record: RecordId, field: Text }

@@ -118,7 +118,7 @@ pub fn Number.rounded(self, kept_places: Int) -> Number {
 }
 
 // Whether this many trillionths have at most 18 digits before the point.
-spec fn fits(units: Int) -> Bool { units.abs() < 1_000_000_000_000_000 * 1_000_000_000_000_000 }
+pub spec fn fits(units: Int) -> Bool { units.abs() < 1_000_000_000_000_000 * 1_000_000_000_000_000 }
 
 // The same for an exact fraction, whichever way it's rounded.
 spec fn fraction_fits(numerator: Int, denominator: Int) -> Bool {

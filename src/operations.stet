@@ -2,6 +2,7 @@
 // typing.check, so an operand of the wrong kind is a bug.
 import time { Date }
 import unicode
+import ./meaning { exactly }
 import ./number { Number }
 import ./problem { Problem }
 import ./syntax { Operation }
@@ -12,6 +13,15 @@ pub fn apply(operation: Operation, operands: [Value]) -> Value {
   // Whatever is divided by zero, even a blank, the result is never a number or a blank.
   claim if operation is :divide and operands is [_, :number(divisor)] and divisor.units == 0 {
     result is :error(_)
+  }
+
+  claim if operands is [:number(a), :number(b)] {
+    match operation {
+      :add => result == exactly(a.units + b.units)
+      :subtract => result == exactly(a.units - b.units)
+      :divide => (result is :error(:division_by_zero)) == (b.units == 0)
+      else => true
+    }
   }
 
   if operands.first_where(operand => operand is :error(_)) is some(problem) { return problem }

@@ -3,7 +3,7 @@ import server/saved_state { Tx }
 import server/store
 import ./access { Role }
 import ./evaluation
-import ./names { FieldId, RecordId }
+import ./names { FieldId, Place, RecordId }
 import ./syntax { Expr, Source }
 import ./value { Kind, Value }
 
@@ -79,15 +79,66 @@ pub fn State.readers_of(self, field: FieldId) -> List<FieldId> {
     .map(((type_name, name)) => FieldId { type_name, name })
 }
 
+pub spec fn State.at(self, place: Place) -> Value {
+  @cells.row((place.record.type_name, place.field, place.record.id))?.value else :blank
+}
+
 pub fn State.value(self, record: RecordId, field: Str) -> Value {
+  claim result == @at(Place { record, field })
+
   @cells.get((record.type_name, field, record.id))?.value else :blank
 }
 
 // Returns the records whose `link` leads to `parent`, in the order of their ids.
 pub fn State.children(self, parent: RecordId, link: FieldId) -> List<RecordId> {
-  @cells
-    .all_with_key(it => it.links, (link.type_name, link.name, parent.id))
-    .map(row => RecordId { type_name: link.type_name, id: row.key().2 })
+  claim result == @linked(parent, link)
+
+  keys = @cells.all_with_key(it => it.links, (link.type_name, link.name, parent.id)).keys()
+  prove every i in 1..keys.size { keys[i - 1] < keys[i] }
+  prove every key in keys { key.0 == link.type_name and key.1 == link.name }
+  prove every key in keys {
+    @is_child(RecordId { type_name: key.0, id: key.2 }, parent, link)
+  }
+
+  prove every child: RecordId {
+    if @is_child(child, parent, link) { keys.has((child.type_name, link.name, child.id)) }
+  }
+
+  children = keys.map(key => RecordId { type_name: link.type_name, id: key.2 })
+  prove every i in 1..children.size { children[i - 1].id < children[i].id }
+  prove every child in children { @is_child(child, parent, link) }
+  prove every child: RecordId {
+    if @is_child(child, parent, link) { children.has(child) }
+  }
+
+  proof same_members_sorted(children, @linked(parent, link), (a, b) => a.id < b.id)
+  children
+}
+
+// The same list, from the values themselves and not their index.
+pub spec fn State.linked(self, parent: RecordId, link: FieldId) -> [RecordId] {
+  opaque
+
+  claim every i in 1..result.size { result[i - 1].id < result[i].id }
+  claim every child in result { @is_child(child, parent, link) }
+  claim every child: RecordId {
+    if @is_child(child, parent, link) { result.has(child) }
+  }
+
+  @cells.entries()
+    .filter(
+      ((key, cell)) => key.0 == link.type_name
+        and key.1 == link.name
+        and cell.value is :link(target)
+        and target.id == parent.id
+    )
+    .map(((key, _)) => RecordId { type_name: link.type_name, id: key.2 })
+}
+
+pub spec fn State.is_child(self, child: RecordId, parent: RecordId, link: FieldId) -> Bool {
+  child.type_name == link.type_name
+    and @at(Place { record: child, field: link.name }) is :link(target)
+    and target.id == parent.id
 }
 
 pub data Change { record: RecordId, field: Text, was: Value, now: Value }
