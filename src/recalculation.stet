@@ -1,21 +1,13 @@
 // Brings computed values up to date after a change, and recomputes only those that depend on it.
-import graph
 import ./dependencies
 import ./evaluation
 import ./names { FieldId, RecordId }
+import ./ordering { downstream }
 import ./state { Cell, Change, State }
 
 // `changes` has each value that's now different, after those that it was worked out from.
 // `recomputed` counts the values that were worked out, whether or not they changed.
 pub data Outcome { changes: List<Change>, recomputed: Int }
-
-// Returns `starts` and every formula that depends on them, each after the fields that it reads. If
-// there's no such order, it returns a loop in which each field reads the next.
-pub fn downstream(state: State, starts: [FieldId]) -> graph.SortResult<FieldId> {
-  fields = graph.reachable(starts, field => state.readers_of(field)).keys()
-  edges = fields.flat_map(field => state.readers_of(field).map(reader => (reader, field)))
-  graph.dependency_order(fields, edges)
-}
 
 // `edits` have been made already. `due` has the values that are needed whatever their inputs did,
 // which are those of a new record or a new formula.

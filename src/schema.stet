@@ -2,7 +2,8 @@
 // so its caller has to discard that.
 import ./dependencies
 import ./names { FieldId, RecordId }
-import ./recalculation { Outcome, downstream, recalculate }
+import ./ordering { has_no_loop, is_loop, loop_through }
+import ./recalculation { Outcome, recalculate }
 import ./refusal { Refusal }
 import ./state { Field, Formula, RecordType, State }
 import ./syntax { Source }
@@ -35,6 +36,8 @@ pub fn define_plain(edit state: State, id: FieldId, kind: Kind) {
 
 // Adds a formula field or replaces its formula, and works out its value in every record.
 pub fn define_formula(edit state: State, id: FieldId, kind: Kind, source: Source) -> Outcome {
+  claim if succeeds and has_no_loop(old state) { has_no_loop(state) }
+
   check_type_exists(state, id.type_name)
   if kind is :link(_) { fail Refusal(:bad_definition, "a link can't have a formula") }
   check_replaces_its_like(state, id, kind, is_computed: true)
@@ -49,7 +52,10 @@ pub fn define_formula(edit state: State, id: FieldId, kind: Kind, source: Source
 
   inputs = Set.of(dependencies.reads_of(state, id.type_name, expr).map(read => read.field)).keys()
   state.fields.put(id.key(), Field { kind, formula: Formula { source, inputs } })
-  if downstream(state, [id]) is :cycle(fields) { fail loop_through(id, fields) }
+  if loop_through(state, id) is some(fields) { fail loop_refusal(id, fields) }
+  prove every fields: List<FieldId> {
+    if is_loop(state, fields) and not fields.has(id) { is_loop(old state, fields) }
+  }
 
   records = state.records.all()
     .under(id.type_name)
@@ -61,10 +67,8 @@ fn bad_formula(source: Str, offset: Size, message: Str) -> Refusal {
   Refusal { reason: :bad_formula, message, position: source.first_bytes(offset).char_count() + 1 }
 }
 
-// Shows a loop from `id` round to `id` again.
-fn loop_through(id: FieldId, fields: [FieldId]) -> Refusal {
-  start = fields.find(id) else panic("there was no loop before this field's formula was put in")
-  names = (fields[start..] + fields[..=start]).map(field => "{field}")
+fn loop_refusal(id: FieldId, fields: [FieldId]) -> Refusal {
+  names = fields.map(field => "{field}")
   Refusal {
     reason: :loop,
     message: "{id} would depend on itself: {names.join(" -> ")}",

@@ -25,6 +25,13 @@ pub data FieldIndexes { readers: store.Index<(Text, Text)> }
 
 pub FieldIndexes is store.Indexes<(Text, Text), Field> {
   fn add_keys(edit self, _key: (Text, Text), field: Field) {
+    claim every key: (Text, Text) {
+      @readers.has(key)
+        == ((old @readers).has(key)
+          or (field.formula is some(formula)
+            and formula.inputs.has(FieldId { type_name: key.0, name: key.1 })))
+    }
+
     formula = field.formula else return
     for input in formula.inputs { @readers.add(input.key()) }
   }
@@ -73,10 +80,20 @@ pub fn State.links_to(self, type_name: Str) -> List<FieldId> {
 
 // Returns the formulas that read this field directly.
 pub fn State.readers_of(self, field: FieldId) -> List<FieldId> {
+  claim every reader: FieldId { result.has(reader) == @reads(reader, field) }
+
   @fields
     .all_with_key(it => it.readers, field.key())
     .keys()
     .map(((type_name, name)) => FieldId { type_name, name })
+}
+
+pub spec fn State.reads(self, reader: FieldId, input: FieldId) -> Bool {
+  @formula_of(reader) is some(formula) and formula.inputs.has(input)
+}
+
+pub spec fn State.formula_of(self, field: FieldId) -> Formula? {
+  @fields.row((field.type_name, field.name))?.formula
 }
 
 pub spec fn State.at(self, place: Place) -> Value {
