@@ -53,20 +53,21 @@ fn collect(state: State, type_name: Str, route: [Hop], expr: Expr, edit reads: S
   }
 }
 
-// Returns the records for which this read meets one of `changes`, which are to its field.
+// Returns the ids of the records for which this read meets one of `changes`, which are to its
+// field.
 //
 // It's enough to walk the links as they are after the edit. If a record's route used to lead
 // somewhere else, then some link on it changed first. The route up to that link is as it was, and
 // that link's own Read finds the record.
-pub fn Read.affected_by(self, state: State, changes: [Change]) -> Set<RecordId> {
-  var reached = Set<RecordId>()
+pub fn Read.affected_by(self, state: State, changes: [Change]) -> Set<Text> {
+  var reached = Set<Text>()
   for change in changes {
     if @is_membership {
       // A record that moves changes the parent that it left, as well as the one that it joined.
-      if change.was is :link(parent) { reached.add(parent) }
-      if change.now is :link(parent) { reached.add(parent) }
+      if change.was is :link(parent) { reached.add(parent.id) }
+      if change.now is :link(parent) { reached.add(parent.id) }
     } else {
-      reached.add(change.record)
+      reached.add(change.record.id)
     }
   }
 
@@ -74,12 +75,15 @@ pub fn Read.affected_by(self, state: State, changes: [Change]) -> Set<RecordId> 
   reached
 }
 
-fn step_back(state: State, hop: Hop, ends: Set<RecordId>) -> Set<RecordId> {
-  var starts = Set<RecordId>()
-  for end in ends {
+fn step_back(state: State, hop: Hop, ends: Set<Text>) -> Set<Text> {
+  var starts = Set<Text>()
+  for id in ends {
     match hop {
-      :up(link) => starts.extend(state.children(end, link))
-      :down(link) => if state.value(end, link.name) is :link(parent) { starts.add(parent) }
+      :up(link) => for child in state.children(id, link) { starts.add(child.id) }
+      :down(link) => {
+        child = RecordId { type_name: link.type_name, id }
+        if state.value(child, link.name) is :link(parent) { starts.add(parent.id) }
+      }
     }
   }
 

@@ -21,7 +21,7 @@ fn affected(type_name: Str, source: Str, edited: Str, members: Str) -> List<Text
   changes = save(edit state, edited, members).changes
   for read in reads_of(state, type_name, syntax.parse(source)) {
     own = changes.filter(change => (change.record.type_name, change.field) == read.field.key())
-    for record in read.affected_by(state, own) { ids.add(record.id) }
+    ids.add_all(read.affected_by(state, own))
   }
 
   ids.keys().sorted()

@@ -97,13 +97,13 @@ fn apply(
 
 // An error in any record that's included is the result, since a total without it would be wrong.
 fn roll_up(state: State, parent: RecordId, rollup: Rollup, observe: Observer) -> Value {
-  claim result == total(shares(state, state.linked(parent, rollup.link), rollup))
+  claim result == total(shares(state, state.linked(parent.id, rollup.link), rollup))
 
-  spec parts = shares(state, state.linked(parent, rollup.link), rollup)
-  proof each_child_has_a_share(state, state.linked(parent, rollup.link), rollup)
+  spec parts = shares(state, state.linked(parent.id, rollup.link), rollup)
+  proof each_child_has_a_share(state, state.linked(parent.id, rollup.link), rollup)
   var terms = List<Number>()
   link = Value.link(parent)
-  for at, child in state.children(parent, rollup.link) {
+  for at, child in state.children(parent.id, rollup.link) {
     invariant every i in 0..at { parts[i] is not :error(_) }
     invariant terms.sum(term => term.units) == parts[..at].sum(units_of)
 

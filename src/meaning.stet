@@ -13,7 +13,7 @@ pub spec fn meaning(state: State, record: RecordId, expr: Expr) -> Value {
     :path(path) => at_end(state, record, path, 0)
     :apply(operation, operands) =>
       combined(operation, operands.map(operand => meaning(state, record, operand)))
-    :rollup(rollup) => total(shares(state, state.linked(record, rollup.link), rollup))
+    :rollup(rollup) => total(shares(state, state.linked(record.id, rollup.link), rollup))
   }
 }
 

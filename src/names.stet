@@ -32,3 +32,7 @@ pub fn RecordId.key(self) -> (Text, Text) { (@type_name, @id) }
 
 // Where a value is: one field of one record.
 pub data Place { record: RecordId, field: Text }
+
+pub spec fn Place.field_id(self) -> FieldId {
+  FieldId { type_name: @record.type_name, name: @field }
+}

@@ -1,6 +1,7 @@
 // Creating, editing and deleting records. Each returns all that it changed. One that's refused may
 // have edited the State first, so its caller has to discard that.
-import ./names { FieldId, RecordId }
+import ./changes { lists_exactly }
+import ./names { FieldId, Place, RecordId }
 import ./recalculation { Outcome, recalculate }
 import ./refusal { Refusal }
 import ./schema
@@ -17,15 +18,19 @@ pub fn create(
   values: Map<Text, Value>,
   entry: Entry,
 ) -> Outcome {
+  claim if succeeds { lists_exactly(result.changes, old state, state) }
+  claim if succeeds { has_entered(old state, state, record, values) }
+
+  spec before = state
   schema.check_type_exists(state, record.type_name)
   state.records.insert(record.key(), Record {})
   changes = enter(edit state, record, values, entry)
-  var due = Map<FieldId, List<RecordId>>()
+  var due = Map<FieldId, List<Text>>()
   for (id, field) in state.fields_of(record.type_name) {
-    if field.formula is not none { due[id] = [record] }
+    if field.formula is not none { due[id] = [record.id] }
   }
 
-  recalculate(edit state, changes, due)
+  recalculate(edit state, proof_only(before), changes, due)
 }
 
 // Fields that aren't in `values` are left alone.
@@ -35,12 +40,20 @@ pub fn update(
   values: Map<Text, Value>,
   entry: Entry,
 ) -> Outcome {
+  claim if succeeds { lists_exactly(result.changes, old state, state) }
+  claim if succeeds { has_entered(old state, state, record, values) }
+
+  spec before = state
   check_exists(state, record)
   changes = enter(edit state, record, values, entry)
-  recalculate(edit state, changes)
+  recalculate(edit state, proof_only(before), changes)
 }
 
 pub fn delete(edit state: State, record: RecordId) -> Outcome {
+  claim if succeeds { lists_exactly(result.changes, old state, state) }
+  claim if succeeds { not state.has_record(record) }
+
+  spec before = state
   check_exists(state, record)
   if link_to(state, record) is some(link) {
     fail Refusal(
@@ -51,19 +64,22 @@ pub fn delete(edit state: State, record: RecordId) -> Outcome {
 
   var changes = List<Change>()
   for (field, _) in state.fields_of(record.type_name) {
+    invariant lists_exactly(changes, before, state) and state.differs_only_in_values(before)
+    invariant every change in changes { change.record == record and change.now is :blank }
+
     if state.set_cell(record, field.name, Cell { value: :blank }) is some(change) {
       changes.push(change)
     }
   }
 
   state.records.remove(record.key())
-  recalculate(edit state, changes)
+  recalculate(edit state, proof_only(before), changes)
 }
 
 // Returns a field by which some other record links to this one.
 fn link_to(state: State, record: RecordId) -> FieldId? {
   state.links_to(record.type_name)
-    .first_where(link => state.children(record, link).any(child => child != record))
+    .first_where(link => state.children(record.id, link).any(child => child != record))
 }
 
 fn enter(
@@ -72,8 +88,31 @@ fn enter(
   values: Map<Text, Value>,
   entry: Entry,
 ) -> List<Change> {
+  claim if succeeds { lists_exactly(result, old state, state) }
+  claim if succeeds {
+    every change in result { not state.is_computed(change.place()) }
+  }
+
+  claim if succeeds and state.has_record(record) { has_entered(old state, state, record, values) }
+  claim state.differs_only_in_values(old state)
+
   var changes = List<Change>()
   for name, value in values {
+    invariant every place: Place {
+      if place.record == record
+          and not _rest.has(place.field)
+          and values.get(place.field) is some(entered) {
+        state.at(place) == entered and not state.is_computed(place)
+      } else {
+        state.at(place) == (old state).at(place)
+      }
+    }
+
+    invariant lists_exactly(changes, old state, state) and state.differs_only_in_values(old state)
+    invariant every change in changes {
+      not state.is_computed(change.place()) and not _rest.has(change.field)
+    }
+
     if state.fields.get((record.type_name, name))?.formula is not none {
       fail Refusal(:computed, "{name} has a formula, so it can't be set")
     }
@@ -86,4 +125,20 @@ fn enter(
   }
 
   changes
+}
+
+// Whether each of `values` is now in the record, and no other plain value has changed.
+spec fn has_entered(
+  before: State,
+  after: State,
+  record: RecordId,
+  values: Map<Text, Value>,
+) -> Bool {
+  after.has_record(record) and every place: Place {
+    if place.record == record and values.get(place.field) is some(value) {
+      after.at(place) == value and not after.is_computed(place)
+    } else {
+      after.is_computed(place) or after.at(place) == before.at(place)
+    }
+  }
 }

@@ -1,7 +1,8 @@
 // Changes to the record types and their fields. One that's refused may have edited the State first,
 // so its caller has to discard that.
+import ./changes { lists_exactly }
 import ./dependencies
-import ./names { FieldId, RecordId }
+import ./names { FieldId }
 import ./ordering { has_no_loop, is_loop, loop_through }
 import ./recalculation { Outcome, recalculate }
 import ./refusal { Refusal }
@@ -37,6 +38,7 @@ pub fn define_plain(edit state: State, id: FieldId, kind: Kind) {
 // Adds a formula field or replaces its formula, and works out its value in every record.
 pub fn define_formula(edit state: State, id: FieldId, kind: Kind, source: Source) -> Outcome {
   claim if succeeds and has_no_loop(old state) { has_no_loop(state) }
+  claim if succeeds { lists_exactly(result.changes, old state, state) }
 
   check_type_exists(state, id.type_name)
   if kind is :link(_) { fail Refusal(:bad_definition, "a link can't have a formula") }
@@ -57,10 +59,9 @@ pub fn define_formula(edit state: State, id: FieldId, kind: Kind, source: Source
     if is_loop(state, fields) and not fields.has(id) { is_loop(old state, fields) }
   }
 
-  records = state.records.all()
-    .under(id.type_name)
-    .map(row => RecordId { type_name: id.type_name, id: row.key().1 })
-  recalculate(edit state, [], due: Map.of_pairs([(id, records)]))
+  spec before = state
+  ids = state.records.all().under(id.type_name).keys().map(key => key.1)
+  recalculate(edit state, proof_only(before), [], due: Map.of_pairs([(id, ids)]))
 }
 
 fn bad_formula(source: Str, offset: Size, message: Str) -> Refusal {

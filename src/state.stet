@@ -106,40 +106,40 @@ pub fn State.value(self, record: RecordId, field: Str) -> Value {
   @cells.get((record.type_name, field, record.id))?.value else :blank
 }
 
-// Returns the records whose `link` leads to `parent`, in the order of their ids.
-pub fn State.children(self, parent: RecordId, link: FieldId) -> List<RecordId> {
-  claim result == @linked(parent, link)
+// Returns the records whose `link` leads to that id, in the order of their ids.
+pub fn State.children(self, parent_id: Str, link: FieldId) -> List<RecordId> {
+  claim result == @linked(parent_id, link)
 
-  keys = @cells.all_with_key(it => it.links, (link.type_name, link.name, parent.id)).keys()
+  keys = @cells.all_with_key(it => it.links, (link.type_name, link.name, parent_id)).keys()
   prove every i in 1..keys.size { keys[i - 1] < keys[i] }
   prove every key in keys { key.0 == link.type_name and key.1 == link.name }
   prove every key in keys {
-    @is_child(RecordId { type_name: key.0, id: key.2 }, parent, link)
+    @is_child(RecordId { type_name: key.0, id: key.2 }, parent_id, link)
   }
 
   prove every child: RecordId {
-    if @is_child(child, parent, link) { keys.has((child.type_name, link.name, child.id)) }
+    if @is_child(child, parent_id, link) { keys.has((child.type_name, link.name, child.id)) }
   }
 
   children = keys.map(key => RecordId { type_name: link.type_name, id: key.2 })
   prove every i in 1..children.size { children[i - 1].id < children[i].id }
-  prove every child in children { @is_child(child, parent, link) }
+  prove every child in children { @is_child(child, parent_id, link) }
   prove every child: RecordId {
-    if @is_child(child, parent, link) { children.has(child) }
+    if @is_child(child, parent_id, link) { children.has(child) }
   }
 
-  proof same_members_sorted(children, @linked(parent, link), (a, b) => a.id < b.id)
+  proof same_members_sorted(children, @linked(parent_id, link), (a, b) => a.id < b.id)
   children
 }
 
 // The same list, from the values themselves and not their index.
-pub spec fn State.linked(self, parent: RecordId, link: FieldId) -> [RecordId] {
+pub spec fn State.linked(self, parent_id: Str, link: FieldId) -> [RecordId] {
   opaque
 
   claim every i in 1..result.size { result[i - 1].id < result[i].id }
-  claim every child in result { @is_child(child, parent, link) }
+  claim every child in result { @is_child(child, parent_id, link) }
   claim every child: RecordId {
-    if @is_child(child, parent, link) { result.has(child) }
+    if @is_child(child, parent_id, link) { result.has(child) }
   }
 
   @cells.entries()
@@ -147,21 +147,49 @@ pub spec fn State.linked(self, parent: RecordId, link: FieldId) -> [RecordId] {
       ((key, cell)) => key.0 == link.type_name
         and key.1 == link.name
         and cell.value is :link(target)
-        and target.id == parent.id
+        and target.id == parent_id
     )
     .map(((key, _)) => RecordId { type_name: link.type_name, id: key.2 })
 }
 
-pub spec fn State.is_child(self, child: RecordId, parent: RecordId, link: FieldId) -> Bool {
+pub spec fn State.is_child(self, child: RecordId, parent_id: Str, link: FieldId) -> Bool {
   child.type_name == link.type_name
     and @at(Place { record: child, field: link.name }) is :link(target)
-    and target.id == parent.id
+    and target.id == parent_id
 }
 
 pub data Change { record: RecordId, field: Text, was: Value, now: Value }
 
+pub spec fn Change.place(self) -> Place { Place { record: @record, field: @field } }
+
+// Whether a record that exists has a formula for this field.
+pub spec fn State.is_computed(self, place: Place) -> Bool {
+  @has_record(place.record) and @formula_of(place.field_id()) is not none
+}
+
+pub spec fn State.has_record(self, record: RecordId) -> Bool {
+  @records.row((record.type_name, record.id)) is not none
+}
+
+pub spec fn State.differs_only_in_values(self, before: State) -> Bool {
+  identical(@types, before.types)
+    and identical(@fields, before.fields)
+    and identical(@records, before.records)
+}
+
 // Does nothing, and returns none, if the cell has that value already.
 pub fn State.set_cell(edit self, record: RecordId, field: Str, take cell: Cell) -> Change? {
+  spec place = Place { record, field }
+  claim @at(place) == old cell.value and @differs_only_in_values(old self)
+  claim every other: Place { other == place or @at(other) == (old self).at(other) }
+  claim match result {
+    some(change) => change.place() == place
+      and change.was == (old self).at(place)
+      and change.now == @at(place)
+      and change.was != change.now
+    none => @at(place) == (old self).at(place)
+  }
+
   was = @value(record, field)
   if was == cell.value { return none }
   change = Change { record, field, was, now: cell.value }
@@ -221,8 +249,8 @@ fn guard_values(before: State, after: State, edit tx: Tx) {
   })
 
   targets_stay = after.records.all_changes(before.records, ((type_name, id), _, now) => {
-    now is not none or after.links_to(type_name)
-      .all(link => { after.children(RecordId { type_name, id }, link).is_empty() })
+    now is not none
+      or after.links_to(type_name).all(link => { after.children(id, link).is_empty() })
   })
 
   tx.guard_rule("a link leads to a record", targets_exist and targets_stay)
