@@ -17,6 +17,22 @@ pub spec fn lists_exactly(changes: [Change], before: State, after: State) -> Boo
     })
 }
 
+// Whether `changes` has each value of that field which differs between the two states.
+pub spec fn covers(changes: [Change], field: FieldId, before: State, after: State) -> Bool {
+  every place: Place {
+    if place.field_id() == field and before.at(place) != after.at(place) {
+      any change in changes {
+        change.place() == place and change.was == before.at(place) and change.now == after.at(place)
+      }
+    }
+  }
+}
+
+// The same for every field.
+pub spec fn covers_all(changed: Map<FieldId, List<Change>>, before: State, after: State) -> Bool {
+  every field: FieldId { covers(changed.get(field) else [], field, before, after) }
+}
+
 // Two lists in a row make one, if no value changes in both.
 pub proof fn lists_join(
   earlier: [Change],

@@ -16,30 +16,27 @@ fn sample() -> State {
 }
 
 // Makes an edit, and returns the ids of the records in which this formula has to be recomputed.
-fn affected(type_name: Str, source: Str, edited: Str, members: Str) -> List<Text> {
-  var state = sample(), ids = Set<Text>()
-  changes = save(edit state, edited, members).changes
-  for read in reads_of(state, type_name, syntax.parse(source)) {
-    own = changes.filter(change => (change.record.type_name, change.field) == read.field.key())
-    ids.add_all(read.affected_by(state, own))
-  }
-
-  ids.keys().sorted()
+fn due_in(type_name: Str, source: Str, edited: Str, members: Str) -> List<Text> {
+  var state = sample()
+  spec before = state
+  changed = save(edit state, edited, members).changes
+    .group_by(change => FieldId { type_name: change.record.type_name, name: change.field })
+  affected(state, proof_only(before), type_name, syntax.parse(source), changed).keys().sorted()
 }
 
 test "a path is affected by its field and by each link on the way" {
   source = "order.customer.name"
-  expect affected("line", source, "customer 2", "'name':'Bo'") == ["2"]
-  expect affected("line", source, "order 1", "'customer':'2'") == ["1"]
-  expect affected("line", source, "line 3", "'order':null") == ["3"]
-  expect affected("line", source, "order 1", "'paid':true").is_empty()
+  expect due_in("line", source, "customer 2", "'name':'Bo'") == ["2"]
+  expect due_in("line", source, "order 1", "'customer':'2'") == ["1"]
+  expect due_in("line", source, "line 3", "'order':null") == ["3"]
+  expect due_in("line", source, "order 1", "'paid':true").is_empty()
 }
 
 test "a rollup is affected by what its records read, and a move affects both parents" {
   source = "sum(order.customer where paid, sum(line.order, product.price))"
-  expect affected("customer", source, "product 1", "'price':5") == ["1", "3"]
-  expect affected("customer", source, "order 2", "'paid':true") == ["2"]
-  expect affected("customer", source, "line 1", "'order':'2'") == ["1", "2"]
-  expect affected("customer", source, "order 3", "'customer':'1'") == ["1", "3"]
-  expect affected("customer", source, "line 1", "'quantity':2").is_empty()
+  expect due_in("customer", source, "product 1", "'price':5") == ["1", "3"]
+  expect due_in("customer", source, "order 2", "'paid':true") == ["2"]
+  expect due_in("customer", source, "line 1", "'order':'2'") == ["1", "2"]
+  expect due_in("customer", source, "order 3", "'customer':'1'") == ["1", "3"]
+  expect due_in("customer", source, "line 1", "'quantity':2").is_empty()
 }

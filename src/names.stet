@@ -33,6 +33,13 @@ pub fn RecordId.key(self) -> (Text, Text) { (@type_name, @id) }
 // Where a value is: one field of one record.
 pub data Place { record: RecordId, field: Text }
 
+// A name or an id, as a claim takes it. A claim's other texts may be too long to put in a record.
+pub type AnyName = Text where it.size <= Size.max_items()
+
+pub spec fn FieldId.in_record(self, id: AnyName) -> Place {
+  Place { record: RecordId { type_name: @type_name, id }, field: @name }
+}
+
 pub spec fn Place.field_id(self) -> FieldId {
   FieldId { type_name: @record.type_name, name: @field }
 }

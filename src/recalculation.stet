@@ -49,10 +49,7 @@ pub fn recalculate(
     formula = state.fields.get(field.key())?.formula else continue
     expr = formula.expr()
     var ids = Set.of(due.get(field) else [])
-    for read in dependencies.reads_of(state, field.type_name, expr) {
-      if changed.get(read.field) is some(changes) { ids.add_all(read.affected_by(state, changes)) }
-    }
-
+    ids.add_all(dependencies.affected(state, before, field.type_name, expr, changed))
     spec between = state
     step = recompute(edit state, field, expr, ids.keys())
     proof lists_join(outcome.changes, step.changes, before, between, state)

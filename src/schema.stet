@@ -52,7 +52,7 @@ pub fn define_formula(edit state: State, id: FieldId, kind: Kind, source: Source
     fail bad_formula(source, e.offset, e.message)
   }
 
-  inputs = Set.of(dependencies.reads_of(state, id.type_name, expr).map(read => read.field)).keys()
+  inputs = dependencies.inputs_of(state, id.type_name, expr)
   state.fields.put(id.key(), Field { kind, formula: Formula { source, inputs } })
   if loop_through(state, id) is some(fields) { fail loop_refusal(id, fields) }
   prove every fields: List<FieldId> {

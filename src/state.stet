@@ -3,7 +3,7 @@ import server/saved_state { Tx }
 import server/store
 import ./access { Role }
 import ./evaluation
-import ./names { FieldId, Place, RecordId }
+import ./names { AnyName, FieldId, Place, RecordId }
 import ./syntax { Expr, Source }
 import ./value { Kind, Value }
 
@@ -35,6 +35,13 @@ pub FieldIndexes is store.Indexes<(Text, Text), Field> {
     formula = field.formula else return
     for input in formula.inputs { @readers.add(input.key()) }
   }
+}
+
+pub type Fields = store.Table<(Text, Text), Field, store.InMemory, FieldIndexes>
+
+// The type that this field links to, if it's a link.
+pub spec fn target_of(fields: Fields, field: FieldId) -> AnyName? {
+  if fields.row((field.type_name, field.name))?.kind is some(:link(target)) { target } else { none }
 }
 
 // The value of one field of one record. A blank one isn't stored, and a computed one has no entry.
@@ -165,6 +172,23 @@ pub spec fn Change.place(self) -> Place { Place { record: @record, field: @field
 // Whether a record that exists has a formula for this field.
 pub spec fn State.is_computed(self, place: Place) -> Bool {
   @has_record(place.record) and @formula_of(place.field_id()) is not none
+}
+
+// Whether each value has its record and its field, and each link is to the type that its field
+// says.
+pub spec fn State.values_belong(self) -> Bool {
+  every place: Place {
+    @at(place) is :blank
+      or (@has_record(place.record)
+        and @has_field(place.field_id())
+        and if @at(place) is :link(target) {
+          target_of(@fields, place.field_id()) == target.type_name
+        })
+  }
+}
+
+pub spec fn State.has_field(self, field: FieldId) -> Bool {
+  @fields.row((field.type_name, field.name)) is not none
 }
 
 pub spec fn State.has_record(self, record: RecordId) -> Bool {
