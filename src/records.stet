@@ -1,6 +1,7 @@
 // Creating, editing and deleting records. Each returns all that it changed. One that's refused may
 // have edited the State first, so its caller has to discard that.
 import ./changes { lists_exactly }
+import ./freshness { is_fresh }
 import ./names { FieldId, Place, RecordId }
 import ./recalculation { Outcome, recalculate }
 import ./refusal { Refusal }
@@ -18,6 +19,7 @@ pub fn create(
   values: Map<Text, Value>,
   entry: Entry,
 ) -> Outcome {
+  claim if succeeds and is_fresh(old state) { is_fresh(state) }
   claim if succeeds { lists_exactly(result.changes, old state, state) }
   claim if succeeds { has_entered(old state, state, record, values) }
 
@@ -26,7 +28,14 @@ pub fn create(
   state.records.insert(record.key(), Record {})
   changes = enter(edit state, record, values, entry)
   var due = Map<FieldId, List<Text>>()
-  for (id, field) in state.fields_of(record.type_name) {
+  fields = state.fields_of(record.type_name)
+  for done, (id, field) in fields {
+    invariant every i in 0..done {
+      if fields[i].1.formula is not none {
+        due.get(fields[i].0) is some(ids) and ids.has(record.id)
+      }
+    }
+
     if field.formula is not none { due[id] = [record.id] }
   }
 
@@ -40,6 +49,7 @@ pub fn update(
   values: Map<Text, Value>,
   entry: Entry,
 ) -> Outcome {
+  claim if succeeds and is_fresh(old state) { is_fresh(state) }
   claim if succeeds { lists_exactly(result.changes, old state, state) }
   claim if succeeds { has_entered(old state, state, record, values) }
 
@@ -50,6 +60,7 @@ pub fn update(
 }
 
 pub fn delete(edit state: State, record: RecordId) -> Outcome {
+  claim if succeeds and is_fresh(old state) { is_fresh(state) }
   claim if succeeds { lists_exactly(result.changes, old state, state) }
   claim if succeeds { not state.has_record(record) }
 
@@ -63,7 +74,12 @@ pub fn delete(edit state: State, record: RecordId) -> Outcome {
   }
 
   var changes = List<Change>()
-  for (field, _) in state.fields_of(record.type_name) {
+  fields = state.fields_of(record.type_name)
+  for done, (field, _) in fields {
+    invariant every i in 0..done {
+      state.at(Place { record, field: fields[i].0.name }) is :blank
+    }
+
     invariant lists_exactly(changes, before, state) and state.differs_only_in_values(before)
     invariant every change in changes { change.record == record and change.now is :blank }
 
@@ -95,9 +111,11 @@ fn enter(
 
   claim if succeeds and state.has_record(record) { has_entered(old state, state, record, values) }
   claim state.differs_only_in_values(old state)
+  claim if (old state).values_belong() and state.has_record(record) { state.values_belong() }
 
   var changes = List<Change>()
   for name, value in values {
+    invariant if (old state).values_belong() and state.has_record(record) { state.values_belong() }
     invariant every place: Place {
       if place.record == record
           and not _rest.has(place.field)
@@ -113,7 +131,9 @@ fn enter(
       not state.is_computed(change.place()) and not _rest.has(change.field)
     }
 
-    if state.fields.get((record.type_name, name))?.formula is not none {
+    field = state.fields.get((record.type_name, name)) else panic("a value was read for its field")
+    if not value.fits(field.kind) { panic("a value was read as its field's kind") }
+    if field.formula is not none {
       fail Refusal(:computed, "{name} has a formula, so it can't be set")
     }
 

@@ -17,7 +17,11 @@ pub data Field { kind: Kind, formula: Formula? = none }
 pub data Formula { source: Source, inputs: List<FieldId> }
 
 pub fn Formula.expr(self) -> Expr {
-  syntax.parse(@source) catch _ { panic("a formula is only saved once it has been parsed") }
+  @parsed() else panic("a formula is only saved once it has been parsed")
+}
+
+pub fn Formula.parsed(self) -> Expr? {
+  syntax.parse(@source) catch _ { return none }
 }
 
 // `readers` finds a formula by each of its inputs.
@@ -74,7 +78,16 @@ pub State is store.Tables
 pub const database = saved_state.Database<State>.new()
 
 pub fn State.fields_of(self, type_name: Str) -> List<(FieldId, Field)> {
-  @fields.all().under(type_name).map(row => (FieldId { type_name, name: row.key().1 }, row.value()))
+  claim every id: FieldId {
+    if id.type_name == type_name and @fields.row((id.type_name, id.name)) is some(field) {
+      any found in result { found.0 == id and found.1.formula == field.formula }
+    }
+  }
+
+  @fields.all()
+    .under(type_name)
+    .to_list()
+    .map(((key, field)) => (FieldId { type_name, name: key.1 }, field))
 }
 
 // Returns the fields, of any type, that link to this one.

@@ -212,3 +212,37 @@ proof fn unchanged_field_is_quiet(
     }
   }
 }
+
+pub proof fn unread_fields_dont_matter(
+  before: State,
+  after: State,
+  record: RecordId,
+  expr: Expr,
+  inputs: [FieldId],
+) {
+  claim if after.values_belong()
+      and reads_only(after.fields, record.type_name, expr, inputs)
+      and agree_on(before, after, inputs) {
+    meaning(before, record, expr) == meaning(after, record, expr)
+  }
+
+  if after.values_belong()
+      and reads_only(after.fields, record.type_name, expr, inputs)
+      and agree_on(before, after, inputs) {
+    prove every need: Need {
+      if needs(after.fields, record.type_name, [], expr, need) {
+        is_quiet(before, after, record, need, 0)
+      }
+    } by {
+      unchanged_field_is_quiet(before, after, record, need, 0)
+    }
+
+    quiet_reads_keep_value(before, after, record, [], expr)
+  }
+}
+
+spec fn agree_on(before: State, after: State, fields: [FieldId]) -> Bool {
+  every place: Place {
+    if fields.has(place.field_id()) { before.at(place) == after.at(place) }
+  }
+}
