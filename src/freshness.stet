@@ -1,8 +1,16 @@
 // What it means for no value to be stale. Only claims use this.
-import ./dependencies { reads_only, unread_fields_dont_matter }
+import ./dependencies {
+  keeps_links, reads_only, same_links_give_same_reads, unread_fields_dont_matter,
+}
 import ./meaning { meaning }
 import ./names { FieldId, Place }
+import ./ordering { has_no_loop, is_loop }
 import ./state { State }
+
+// With no loop, only one set of computed values is fresh, which is that of a full recalculation.
+pub spec fn is_sound(state: State) -> Bool { is_fresh(state) and has_no_loop(state) }
+
+pub proof fn new_state_is_sound() { claim is_sound(State {}) }
 
 // Each computed value is what its formula comes to from the values that are stored.
 pub spec fn is_fresh(state: State) -> Bool {
@@ -22,11 +30,13 @@ pub spec fn is_well_formed(state: State) -> Bool {
 
 // Each formula can be parsed, and its `inputs` have every field that it names.
 pub spec fn has_true_inputs(state: State) -> Bool {
-  every field: FieldId {
-    if state.formula_of(field) is some(formula) {
-      formula.parsed() is some(expr)
-        and reads_only(state.fields, field.type_name, expr, formula.inputs)
-    }
+  every field: FieldId { has_true_inputs_for(state, field) }
+}
+
+pub spec fn has_true_inputs_for(state: State, field: FieldId) -> Bool {
+  if state.formula_of(field) is some(formula) {
+    formula.parsed() is some(expr)
+      and reads_only(state.fields, field.type_name, expr, formula.inputs)
   }
 }
 
@@ -55,5 +65,52 @@ pub proof fn same_inputs_give_same_values(before: State, after: State) {
     if after.formula_of(place.field_id()) is some(formula) and formula.parsed() is some(expr) {
       unread_fields_dont_matter(before, after, place.record, expr, formula.inputs)
     }
+  }
+}
+
+// Whether each formula but that of `except` is as it was, and so are the links and values that it
+// reads.
+pub spec fn keeps_formulas(before: State, after: State, except: FieldId?) -> Bool {
+  every field: FieldId {
+    if except != field and after.formula_of(field) is some(formula) {
+      identical(before.formula_of(field), some(formula))
+        and keeps_links(before.fields, after.fields, formula.inputs)
+        and has_same_inputs(before, after, field)
+    }
+  }
+}
+
+pub proof fn kept_formulas_keep_inputs(before: State, after: State, except: FieldId?) {
+  claim if has_true_inputs(before) and keeps_formulas(before, after, except) {
+    every field: FieldId { except == field or has_true_inputs_for(after, field) }
+  }
+
+  prove every field: FieldId {
+    if has_true_inputs(before) and keeps_formulas(before, after, except) and except != field {
+      has_true_inputs_for(after, field)
+    }
+  } by {
+    if after.formula_of(field) is some(formula) and formula.parsed() is some(expr) {
+      same_links_give_same_reads(before.fields, after.fields, field.type_name, expr, formula.inputs)
+    }
+  }
+}
+
+// Adding or deleting what no formula reads leaves nothing stale, and makes no loop.
+pub proof fn unread_changes_keep_it_sound(before: State, after: State) {
+  claim if is_sound(before)
+      and after.values_belong()
+      and keeps_formulas(before, after, none)
+      and identical(after.records, before.records)
+      and every place: Place {
+        if after.is_computed(place) { after.at(place) == before.at(place) }
+      } {
+    is_sound(after)
+  }
+
+  kept_formulas_keep_inputs(before, after, none)
+  same_inputs_give_same_values(before, after)
+  prove every fields: List<FieldId> {
+    if keeps_formulas(before, after, none) and is_loop(after, fields) { is_loop(before, fields) }
   }
 }

@@ -1,7 +1,7 @@
 // Creating, editing and deleting records. Each returns all that it changed. One that's refused may
 // have edited the State first, so its caller has to discard that.
 import ./changes { lists_exactly }
-import ./freshness { is_fresh }
+import ./freshness { is_sound }
 import ./names { FieldId, Place, RecordId }
 import ./recalculation { Outcome, recalculate }
 import ./refusal { Refusal }
@@ -19,7 +19,7 @@ pub fn create(
   values: Map<Text, Value>,
   entry: Entry,
 ) -> Outcome {
-  claim if succeeds and is_fresh(old state) { is_fresh(state) }
+  claim if succeeds and is_sound(old state) { is_sound(state) }
   claim if succeeds { lists_exactly(result.changes, old state, state) }
   claim if succeeds { has_entered(old state, state, record, values) }
 
@@ -49,7 +49,7 @@ pub fn update(
   values: Map<Text, Value>,
   entry: Entry,
 ) -> Outcome {
-  claim if succeeds and is_fresh(old state) { is_fresh(state) }
+  claim if succeeds and is_sound(old state) { is_sound(state) }
   claim if succeeds { lists_exactly(result.changes, old state, state) }
   claim if succeeds { has_entered(old state, state, record, values) }
 
@@ -60,7 +60,7 @@ pub fn update(
 }
 
 pub fn delete(edit state: State, record: RecordId) -> Outcome {
-  claim if succeeds and is_fresh(old state) { is_fresh(state) }
+  claim if succeeds and is_sound(old state) { is_sound(state) }
   claim if succeeds { lists_exactly(result.changes, old state, state) }
   claim if succeeds { not state.has_record(record) }
 

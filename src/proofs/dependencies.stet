@@ -246,3 +246,107 @@ spec fn agree_on(before: State, after: State, fields: [FieldId]) -> Bool {
     if fields.has(place.field_id()) { before.at(place) == after.at(place) }
   }
 }
+
+// A formula goes on reading the same fields for as long as the links among them stay as they are.
+pub proof fn same_links_give_same_reads(
+  before: Fields,
+  after: Fields,
+  type_name: AnyName,
+  expr: Expr,
+  inputs: [FieldId],
+) {
+  claim if reads_only(before, type_name, expr, inputs) and keeps_links(before, after, inputs) {
+    reads_only(after, type_name, expr, inputs)
+  }
+
+  if reads_only(before, type_name, expr, inputs) and keeps_links(before, after, inputs) {
+    prove every need: Need {
+      if needs(after, type_name, [], expr, need) { needs(before, type_name, [], expr, need) }
+    } by {
+      was_needed(before, after, type_name, [], expr, inputs, need)
+    }
+  }
+}
+
+pub spec fn keeps_links(before: Fields, after: Fields, inputs: [FieldId]) -> Bool {
+  every input in inputs {
+    target_of(before, input) is none or target_of(after, input) == target_of(before, input)
+  }
+}
+
+proof fn was_needed(
+  before: Fields,
+  after: Fields,
+  type_name: AnyName,
+  route: [Hop],
+  expr: Expr,
+  inputs: [FieldId],
+  need: Need,
+) {
+  require keeps_links(before, after, inputs)
+  require every other: Need {
+    if needs(before, type_name, route, expr, other) { inputs.has(other.field) }
+  }
+
+  claim if needs(after, type_name, route, expr, need) {
+    needs(before, type_name, route, expr, need)
+  }
+
+  match expr.form {
+    :literal(_) => {}
+    :path(path) => path_was_needed(before, after, type_name, route, path, 0, inputs, need)
+    :apply(_, operands) => {
+      prove every operand in operands {
+        if needs(after, type_name, route, operand, need) {
+          needs(before, type_name, route, operand, need)
+        }
+      } by {
+        was_needed(before, after, type_name, route, operand, inputs, need)
+      }
+    }
+    :rollup(rollup) => {
+      (child_type, hops) = (rollup.link.type_name, route + [Hop.down(rollup.link)])
+      if rollup.filter is some(filter) {
+        was_needed(before, after, child_type, hops, filter, inputs, need)
+      }
+
+      if rollup.term is some(term) {
+        was_needed(before, after, child_type, hops, term, inputs, need)
+      }
+    }
+  }
+}
+
+proof fn path_was_needed(
+  before: Fields,
+  after: Fields,
+  type_name: AnyName,
+  route: [Hop],
+  path: FieldPath,
+  taken: Int,
+  inputs: [FieldId],
+  need: Need,
+) {
+  require keeps_links(before, after, inputs)
+  require every other: Need {
+    if path_needs(before, type_name, route, path, taken, other) { inputs.has(other.field) }
+  }
+
+  decreases path.links.size - taken
+  claim if path_needs(after, type_name, route, path, taken, need) {
+    path_needs(before, type_name, route, path, taken, need)
+  }
+
+  if 0 <= taken < path.links.size {
+    link = FieldId { type_name, name: path.links[taken] }
+    if target_of(before, link) is some(target) {
+      prove path_needs(before, type_name, route, path, taken, Need {
+        route,
+        field: link,
+        is_membership: false,
+      })
+
+      path_was_needed(before, after, target, route + [Hop.up(link)], path, taken + 1, inputs, need)
+    }
+  }
+}
