@@ -8,7 +8,11 @@ import ./ordering { has_no_loop, is_loop }
 import ./state { State }
 
 // With no loop, only one set of computed values is fresh, which is that of a full recalculation.
-pub spec fn is_sound(state: State) -> Bool { is_fresh(state) and has_no_loop(state) }
+pub spec fn is_sound(state: State) -> Bool {
+  opaque
+
+  is_fresh(state) and has_no_loop(state)
+}
 
 pub proof fn new_state_is_sound() { claim is_sound(State {}) }
 

@@ -26,7 +26,7 @@ pub spec fn at_end(state: State, record: RecordId, path: FieldPath, taken: Int) 
   at_end(state, target, path, taken + 1)
 }
 
-// A condition ignores the operands that it doesn't need. No operation has over 2^48 of them.
+// A condition ignores the operands that it doesn't need.
 pub spec fn combined(operation: Operation, values: [Value]) -> Value {
   first = values.get(0) else :blank
   second = values.get(1) else :blank
@@ -37,12 +37,16 @@ pub spec fn combined(operation: Operation, values: [Value]) -> Value {
     :choose => if first is :boolean(true) { second } else { values.get(2) else :blank }
     :both => if first is :boolean(true) { as_condition(second) } else { :boolean(false) }
     :either => if first is :boolean(true) { first } else { as_condition(second) }
-    else => if values.size <= 1 << 48 { applied(operation, values) else :blank } else { :blank }
+    else => applied(operation, values)
   }
 }
 
-// To a proof, this is none if the operation panics.
-fn applied(operation: Operation, values: [Value]) -> Value? { operations.apply(operation, values) }
+// The evaluator gives no value where the operation panics, so any will do here.
+spec fn applied(operation: Operation, values: [Value]) -> Value {
+  if values.size > Size.max_items() { return :blank }
+  if operations.apply(operation, values) returns value { return value }
+  :blank
+}
 
 spec fn as_condition(value: Value) -> Value {
   if value is :error(_) { value } else { :boolean(value is :boolean(true)) }

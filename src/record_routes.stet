@@ -8,7 +8,7 @@ import ./names { RecordId }
 import ./paging { Page, Wanted }
 import ./recalculation { Outcome }
 import ./records
-import ./refusal { Refusal, answer }
+import ./refusal { Refusal, answer, answer_edit }
 import ./schema
 import ./state { database, Change, Entry, State }
 import ./value { Value }
@@ -94,7 +94,7 @@ fn Edited.of(record: RecordId, outcome: Outcome) -> Edited {
 fn entry_for(tx: Tx) -> Entry { Entry { by: tx.user_id, at: tx.now } }
 
 fn create(editor: Editor, request: Request, type_name: Str, sent: Sent) -> Response {
-  database.write(request, editor.caller, (state, tx) => answer(() => {
+  database.write(request, editor.caller, (saved, tx) => answer_edit(edit saved, state => {
     access.permit(tx, :editor)
     record = RecordId { type_name, id: tx.new_id() }
     values = sent.read(state, type_name)
@@ -104,7 +104,7 @@ fn create(editor: Editor, request: Request, type_name: Str, sent: Sent) -> Respo
 
 fn update(editor: Editor, request: Request, type_name: Str, id: Str, sent: Sent) -> Response {
   record = RecordId { type_name, id }
-  database.write(request, editor.caller, (state, tx) => answer(() => {
+  database.write(request, editor.caller, (saved, tx) => answer_edit(edit saved, state => {
     access.permit(tx, :editor)
     values = sent.read(state, type_name)
     http.json_of(200, Edited.of(record, records.update(edit state, record, values, entry_for(tx))))
@@ -113,7 +113,7 @@ fn update(editor: Editor, request: Request, type_name: Str, id: Str, sent: Sent)
 
 fn delete(editor: Editor, request: Request, type_name: Str, id: Str) -> Response {
   record = RecordId { type_name, id }
-  database.write(request, editor.caller, (state, tx) => answer(() => {
+  database.write(request, editor.caller, (saved, tx) => answer_edit(edit saved, state => {
     access.permit(tx, :editor)
     http.json_of(200, Edited.of(record, records.delete(edit state, record)))
   }))

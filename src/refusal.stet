@@ -2,6 +2,7 @@
 // because it's sent to them and never logged.
 import json { Json }
 import server/http { Response }
+import ./state { State }
 
 pub table Reason | status: u16 {
   forbidden      | 403
@@ -26,7 +27,22 @@ pub Refusal is Json { reason as "error" }
 
 pub fn Refusal.new(reason: Reason, take message: Text) -> Refusal { Refusal { reason, message } }
 
-// Turns a refusal into its response. The store discards the edits of a change that responds so.
+// Turns a refusal into its response.
 pub fn answer(handle: fn() -> Response fails Refusal) -> Response {
-  handle() catch refusal { http.json(refusal.reason.status, json.encode(refusal)) }
+  handle() catch refusal { refusal.response() }
 }
+
+// The same for a change, whose edits are undone if it's refused. The store would discard them too,
+// but the proof of `State.rules` covers them. The copy shares its rows with the original.
+pub fn answer_edit(
+  edit state: State,
+  handle: fn(edit State) -> Response fails Refusal,
+) -> Response {
+  original = copy state
+  handle(edit state) catch refusal {
+    state = original
+    refusal.response()
+  }
+}
+
+fn Refusal.response(self) -> Response { http.json(@reason.status, json.encode(self)) }

@@ -3,6 +3,7 @@ import server/saved_state { Tx }
 import server/store
 import ./access { Role }
 import ./evaluation
+import ./freshness { is_sound }
 import ./names { AnyName, FieldId, Place, RecordId }
 import ./syntax { Expr, Source }
 import ./value { Kind, Value }
@@ -17,11 +18,14 @@ pub data Field { kind: Kind, formula: Formula? = none }
 pub data Formula { source: Source, inputs: List<FieldId> }
 
 pub fn Formula.expr(self) -> Expr {
-  @parsed() else panic("a formula is only saved once it has been parsed")
+  claim @parsed() == result
+
+  syntax.parse(@source) catch _ { panic("a formula is only saved once it has been parsed") }
 }
 
-pub fn Formula.parsed(self) -> Expr? {
-  syntax.parse(@source) catch _ { return none }
+pub spec fn Formula.parsed(self) -> Expr? {
+  if syntax.parse(@source) returns expr { return expr }
+  none
 }
 
 // `readers` finds a formula by each of its inputs.
@@ -256,6 +260,11 @@ pub State is saved_state.Stored {
 
     guard_values(before, after, edit tx)
     guard_quotas(before, after, edit tx)
+
+    // No value goes stale, and no formula depends on itself. Only tests may skip this.
+    if not tx.skips_proof {
+      proved require if is_sound(before) { is_sound(after) }
+    }
   }
 }
 
