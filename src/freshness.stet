@@ -4,7 +4,7 @@ import ./dependencies {
 }
 import ./meaning { meaning }
 import ./names { FieldId, Place }
-import ./ordering { has_no_loop, is_loop }
+import ./ordering { has_no_loop, is_good_order, is_loop }
 import ./state { State }
 
 // With no loop, only one set of computed values is fresh, which is that of a full recalculation.
@@ -116,5 +116,48 @@ pub proof fn unread_changes_keep_it_sound(before: State, after: State) {
   same_inputs_give_same_values(before, after)
   prove every fields: List<FieldId> {
     if keeps_formulas(before, after, none) and is_loop(after, fields) { is_loop(before, fields) }
+  }
+}
+
+// A full recalculation goes through the formulas in a good order, and its answer is fresh. Any
+// other fresh state that has the same plain values has the same computed ones.
+pub proof fn fresh_values_are_those_of_a_full_recalculation(
+  state: State,
+  recalculated: State,
+  order: [FieldId],
+) {
+  require is_fresh(state), is_fresh(recalculated), recalculated.differs_only_in_values(state)
+  require every place: Place {
+    state.is_computed(place) or state.at(place) == recalculated.at(place)
+  }
+
+  require is_good_order(state, order)
+  require every field: FieldId { state.formula_of(field) is none or order.has(field) }
+  claim every place: Place { state.at(place) == recalculated.at(place) }
+
+  agree_up_to(state, recalculated, order, order.size)
+}
+
+proof fn agree_up_to(state: State, other: State, order: [FieldId], done: Int) {
+  require is_fresh(state), is_fresh(other), other.differs_only_in_values(state)
+  require every place: Place {
+    state.is_computed(place) or state.at(place) == other.at(place)
+  }
+
+  require is_good_order(state, order), 0 <= done <= order.size
+  require every field: FieldId { state.formula_of(field) is none or order.has(field) }
+  claim every place: Place {
+    if order[..done].has(place.field_id()) { state.at(place) == other.at(place) }
+  }
+
+  if done > 0 {
+    agree_up_to(state, other, order, done - 1)
+    prove has_same_inputs(other, state, order[done - 1])
+    same_inputs_give_same_values(other, state)
+    prove every place: Place {
+      if place.field_id() == order[done - 1] { state.at(place) == other.at(place) }
+    } by {
+      prove follows_from(state, other, place) and follows_from(other, other, place)
+    }
   }
 }
