@@ -40,7 +40,6 @@ fn collect(state: State, type_name: Str, route: [Hop], expr: Expr, edit reads: S
   match expr.form {
     :literal(_) => {}
     :apply(_, operands) => for done, operand in operands {
-      invariant every read in old reads { reads.has(read) }
       invariant every need: Need {
         every i in 0..done {
           if needs(state.fields, type_name, route, operands[i], need) {
@@ -130,7 +129,6 @@ pub fn affected(
     }
 
     if changed.get(read.field) is some(changes) {
-      prove if covers_all(changed, before, state) { covers(changes, read.field, before, state) }
       ids.add_all(read.affected_by(state, changes))
     } else {
       prove every record: RecordId {

@@ -75,7 +75,6 @@ fn apply(
       values.push(evaluate_observed(state, record, operand, observe))
     }
 
-    prove values == operands.map(operand => meaning(state, record, operand))
     return operations.apply(operation, values)
   }
 

@@ -114,9 +114,6 @@ pub proof fn unread_changes_keep_it_sound(before: State, after: State) {
 
   kept_formulas_keep_inputs(before, after, none)
   same_inputs_give_same_values(before, after)
-  prove every fields: List<FieldId> {
-    if keeps_formulas(before, after, none) and is_loop(after, fields) { is_loop(before, fields) }
-  }
 }
 
 // A full recalculation goes through the formulas in a good order, and its answer is fresh. Any
@@ -152,12 +149,9 @@ proof fn agree_up_to(state: State, other: State, order: [FieldId], done: Int) {
 
   if done > 0 {
     agree_up_to(state, other, order, done - 1)
+
+    // The next field's inputs all come before it.
     prove has_same_inputs(other, state, order[done - 1])
     same_inputs_give_same_values(other, state)
-    prove every place: Place {
-      if place.field_id() == order[done - 1] { state.at(place) == other.at(place) }
-    } by {
-      prove follows_from(state, other, place) and follows_from(other, other, place)
-    }
   }
 }

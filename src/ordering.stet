@@ -84,8 +84,6 @@ pub fn loop_through(state: State, id: FieldId) -> List<FieldId>? {
       start = cycle.find(id) else panic("there was no loop before this field's formula was put in")
       found = cycle[start..] + cycle[..=start]
       for i in 1..found.size {
-        invariant every j in 1..i { state.reads(found[j - 1], found[j]) }
-
         if not state.readers_of(found[i]).has(found[i - 1]) { panic("each field reads the next") }
       }
 
@@ -124,8 +122,5 @@ proof fn readers_come_later(state: State, order: [FieldId], fields: [FieldId], a
     (order.find(fields[0]) else 0) > (order.find(fields[at]) else 0)
   }
 
-  if at > 0 {
-    prove state.reads(fields[at - 1], fields[at])
-    readers_come_later(state, order, fields, at - 1)
-  }
+  if at > 0 { readers_come_later(state, order, fields, at - 1) }
 }

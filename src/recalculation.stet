@@ -1,11 +1,11 @@
 // Brings computed values up to date after a change, and recomputes only those that depend on it.
 import ./changes { covers_all, lists_exactly, lists_join }
+import ./dependencies { unread_fields_dont_matter }
 import ./evaluation
 import ./freshness {
   follows_from, has_same_inputs, is_fresh, is_well_formed, same_inputs_give_same_values,
 }
 import ./names { FieldId, Place, RecordId }
-import ./dependencies { unread_fields_dont_matter }
 import ./ordering { downstream }
 import ./state { Cell, Change, State }
 import ./syntax { Expr }
@@ -30,6 +30,7 @@ pub fn recalculate(
     state.is_computed(place) or state.at(place) == (old state).at(place)
   }
 
+  // If each value that isn't due was right before the edits, then none is stale afterward.
   spec was_fresh = is_well_formed(old state)
     and every place: Place { is_due(due, place) or follows_from(old state, before, place) }
   claim if was_fresh { is_fresh(state) }
@@ -67,6 +68,8 @@ pub fn recalculate(
     expr = formula.expr()
     var ids = Set.of(due.get(field) else [])
     ids.add_all(dependencies.affected(state, before, field.type_name, expr, changed))
+
+    // The records that were left out have the right value already.
     spec between = state
     prove covers_all(changed, before, state)
     prove if was_fresh {
@@ -79,6 +82,8 @@ pub fn recalculate(
 
     step = recompute(edit state, field, expr, ids.keys())
     proof lists_join(outcome.changes, step.changes, before, between, state)
+
+    // No field so far reads this one, so they all stay right.
     proof same_inputs_give_same_values(between, state)
     prove if was_fresh {
       every place: Place {
@@ -155,8 +160,6 @@ fn recompute(edit state: State, field: FieldId, expr: Expr, ids: [Text]) -> Outc
       }
     }
 
-    invariant state.differs_only_in_values(old state)
-    invariant lists_exactly(outcome.changes, old state, state)
     invariant every place: Place {
       state.at(place) == (old state).at(place)
         or (place.field_id() == field

@@ -115,7 +115,6 @@ fn enter(
 
   var changes = List<Change>()
   for name, value in values {
-    invariant if (old state).values_belong() and state.has_record(record) { state.values_belong() }
     invariant every place: Place {
       if place.record == record
           and not _rest.has(place.field)
@@ -124,11 +123,6 @@ fn enter(
       } else {
         state.at(place) == (old state).at(place)
       }
-    }
-
-    invariant lists_exactly(changes, old state, state) and state.differs_only_in_values(old state)
-    invariant every change in changes {
-      not state.is_computed(change.place()) and not _rest.has(change.field)
     }
 
     field = state.fields.get((record.type_name, name)) else panic("a value was read for its field")

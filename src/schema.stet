@@ -20,7 +20,6 @@ pub fn add_type(edit state: State, name: Str) {
 
   if state.types.has(name) { fail Refusal(:taken, "there's already a type called {name}") }
   state.types.insert(name, RecordType {})
-  proof unread_changes_keep_it_sound(old state, state)
 }
 
 pub fn check_type_exists(state: State, name: Str) {

@@ -137,9 +137,6 @@ pub fn State.children(self, parent_id: Str, link: FieldId) -> List<RecordId> {
   keys = @cells.all_with_key(it => it.links, (link.type_name, link.name, parent_id)).keys()
   prove every i in 1..keys.size { keys[i - 1] < keys[i] }
   prove every key in keys { key.0 == link.type_name and key.1 == link.name }
-  prove every key in keys {
-    @is_child(RecordId { type_name: key.0, id: key.2 }, parent_id, link)
-  }
 
   prove every child: RecordId {
     if @is_child(child, parent_id, link) { keys.has((child.type_name, link.name, child.id)) }

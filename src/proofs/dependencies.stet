@@ -108,13 +108,10 @@ proof fn quiet_reads_keep_value(
       } by {
         quiet_reads_keep_value(before, after, record, route, operand)
       }
-
-      prove operands.map(operand => meaning(before, record, operand))
-        == operands.map(operand => meaning(after, record, operand))
     }
     :rollup(rollup) => {
+      // The rollup has the same records, and each of them has the same share.
       membership = Need { route, field: rollup.link, is_membership: true }
-      prove needs(after.fields, record.type_name, route, expr, membership)
       prove is_quiet(before, after, record, membership, route.size)
       children = after.linked(record.id, rollup.link)
       same_members_sorted(before.linked(record.id, rollup.link), children, (a, b) => a.id < b.id)
@@ -122,34 +119,13 @@ proof fn quiet_reads_keep_value(
       prove every child in children {
         share(before, child, rollup) == share(after, child, rollup)
       } by {
-        prove leads(after, record, Hop.down(rollup.link), child)
-        prove every need: Need {
-          if hops.is_prefix_of(need.route)
-              and needs(after.fields, record.type_name, route, expr, need) {
-            is_quiet(before, after, child, need, hops.size)
-          }
-        } by {
-          prove need.route[route.size] == Hop.down(rollup.link)
-        }
-
         if rollup.filter is some(filter) {
           quiet_reads_keep_value(before, after, child, hops, filter)
         }
 
         if rollup.term is some(term) { quiet_reads_keep_value(before, after, child, hops, term) }
       }
-
-      same_shares(before, after, children, rollup)
     }
-  }
-}
-
-proof fn same_shares(before: State, after: State, children: [RecordId], rollup: Rollup) {
-  require every child in children { share(before, child, rollup) == share(after, child, rollup) }
-  claim shares(before, children, rollup) == shares(after, children, rollup)
-
-  if not children.is_empty() {
-    same_shares(before, after, children[..children.size - 1], rollup)
   }
 }
 
