@@ -22,6 +22,9 @@ pub fn create(
   claim if succeeds and is_sound(old state) { is_sound(state) }
   claim if succeeds { lists_exactly(result.changes, old state, state) }
   claim if succeeds { has_entered(old state, state, record, values) }
+  claim if (old state).types.has(record.type_name) and may_enter(old state, record, values) {
+    succeeds
+  }
 
   spec before = state
   schema.check_type_exists(state, record.type_name)
@@ -52,6 +55,7 @@ pub fn update(
   claim if succeeds and is_sound(old state) { is_sound(state) }
   claim if succeeds { lists_exactly(result.changes, old state, state) }
   claim if succeeds { has_entered(old state, state, record, values) }
+  claim succeeds == ((old state).has_record(record) and may_enter(old state, record, values))
 
   spec before = state
   check_exists(state, record)
@@ -63,6 +67,9 @@ pub fn delete(edit state: State, record: RecordId) -> Outcome {
   claim if succeeds and is_sound(old state) { is_sound(state) }
   claim if succeeds { lists_exactly(result.changes, old state, state) }
   claim if succeeds { not state.has_record(record) }
+  claim every place: Place {
+    place.record == record or state.is_computed(place) or state.at(place) == (old state).at(place)
+  }
 
   spec before = state
   check_exists(state, record)
@@ -104,6 +111,7 @@ fn enter(
   values: Map<Text, Value>,
   entry: Entry,
 ) -> List<Change> {
+  claim succeeds == may_enter(old state, record, values)
   claim if succeeds { lists_exactly(result, old state, state) }
   claim if succeeds {
     every change in result { not state.is_computed(change.place()) }
@@ -139,6 +147,14 @@ fn enter(
   }
 
   changes
+}
+
+// Whether each of `values` is for a plain field, and each link among them leads to a record.
+spec fn may_enter(state: State, record: RecordId, values: Map<Text, Value>) -> Bool {
+  every name, value in values {
+    state.formula_of(FieldId { type_name: record.type_name, name }) is none
+      and if value is :link(target) { state.has_record(target) }
+  }
 }
 
 // Whether each of `values` is now in the record, and no other plain value has changed.

@@ -17,6 +17,7 @@ import ./value { Kind }
 
 pub fn add_type(edit state: State, name: Str) {
   claim if succeeds and is_sound(old state) { is_sound(state) }
+  claim if succeeds { state.types.has(name) }
 
   if state.types.has(name) { fail Refusal(:taken, "there's already a type called {name}") }
   state.types.insert(name, RecordType {})
@@ -33,6 +34,7 @@ pub fn check_field_exists(state: State, id: FieldId) {
 // Adds a plain field, unless it's there already.
 pub fn define_plain(edit state: State, id: FieldId, kind: Kind) {
   claim if succeeds and is_sound(old state) { is_sound(state) }
+  claim if succeeds { state.fields.get(id.key())?.kind == kind }
 
   check_type_exists(state, id.type_name)
   if kind is :link(target) and not state.types.has(target) {
@@ -47,6 +49,12 @@ pub fn define_plain(edit state: State, id: FieldId, kind: Kind) {
 // Adds a formula field or replaces its formula, and works out its value in every record.
 pub fn define_formula(edit state: State, id: FieldId, kind: Kind, source: Source) -> Outcome {
   claim if succeeds and is_sound(old state) { is_sound(state) }
+  claim if succeeds {
+    every place: Place {
+      state.is_computed(place) or state.at(place) == (old state).at(place)
+    }
+  }
+
   claim if succeeds { state.formula_of(id)?.source == source }
   claim if succeeds { lists_exactly(result.changes, old state, state) }
 
@@ -117,6 +125,10 @@ fn check_replaces_its_like(state: State, id: FieldId, kind: Kind, is_computed: B
 // Deletes a field that no formula reads, along with its values.
 pub fn delete_field(edit state: State, id: FieldId) {
   claim if succeeds and is_sound(old state) { is_sound(state) }
+  claim if succeeds { not state.has_field(id) }
+  claim every place: Place {
+    place.field_id() == id or state.at(place) == (old state).at(place)
+  }
 
   check_field_exists(state, id)
   check_unused("{id}", state.readers_of(id))
@@ -128,6 +140,7 @@ pub fn delete_field(edit state: State, id: FieldId) {
 // Deletes a type that has no records and that no other type uses, along with its fields.
 pub fn delete_type(edit state: State, name: Str) {
   claim if succeeds and is_sound(old state) { is_sound(state) }
+  claim if succeeds { not state.types.has(name) }
 
   check_type_exists(state, name)
   if state.records.count_under(name) > 0 { fail Refusal(:in_use, "{name} still has records") }
