@@ -290,6 +290,17 @@ test "a viewer can ask how a value was reached, and who entered what it came fro
   })
 }
 
+test "entering the value that a field has already doesn't change who entered it" {
+  with_server(() => {
+    owner = open_shop()
+    line = "/types/line/records/{add(member_in_role("ed", :editor), "line", "'price':2.5")}"
+    expect changes_in(owner.patch(line, values("'price':'2.50'"))) == []
+    expect owner.get("{line}/explain/price").text_at("values.0.entered.name") == "ed"
+    _ = owner.patch(line, values("'price':3"))
+    expect owner.get("{line}/explain/price").text_at("values.0.entered.name") == "owner"
+  })
+}
+
 test "a field can be deleted once no formula reads it, and its values go with it" {
   with_server(() => {
     owner = open_shop_with_totals()
