@@ -11,7 +11,7 @@
 3. No formula depends on itself. One that would is refused, and I'm shown the loop.
 4. A formula that was accepted never meets a value of the wrong kind, a missing field or a missing record.
 5. A sum is exact. A division by zero or a number that's too large shows as an error, and never as a wrong number.
-6. Only administrators change types and formulas, only editors and administrators change records, and nobody types over a computed value.
+6. Only administrators change types and formulas, only editors and administrators change records, and nobody types over a computed value or clears one.
 7. An edit is saved together with all that follows from it, or not at all.
 
 ## Other rules

@@ -74,14 +74,26 @@ An edit is saved in one change with all that follows from it, and other writes w
 
 ## What's proved, and what isn't
 **Proved**
-- Adding, subtracting and summing numbers gives the exact answer if that fits, and `number_too_large` if it doesn't. Finding a rollup's terms, and reading and writing numbers as text, are only tested.
-- A product or a quotient that's given is as near to the exact one as 12 places allow, and a product that fits is always given. That a quotient which fits is always given is only tested.
-- The `/` operation gives an error whenever its divisor is zero.
-- No route lets someone below an administrator change a type or a field, or a viewer change a record or a value. This trusts the server library's sign-in and store.
+- **No value is stale.** After a write by any route, each computed value is what its formula gives from the values that are stored, which is what a full recalculation would give. That covers edits, moves, deletions and new formulas.
+- **An edit lists exactly what changed:** each value that's different, once, with what it was and is. It sets the plain values that it was given, and no others. Turning the request into values, and the list into JSON, is only tested.
+- **No route saves a formula that depends on itself,** by any field that it names.
+- An edit to a record that exists isn't refused if its fields are plain and its links lead to records. Nobody's edit sets or clears a computed value.
+- A formula's `+` and `-` on numbers give the exact answer if that fits, and `number_too_large` if it doesn't. So do `sum` and `count`, over just the records that link here and pass the filter. A rollup that meets errors gives that of the lowest id.
+- A formula's `/` on two numbers gives `division_by_zero` just when the divisor is zero.
+- The functions behind `*` and `/` give an answer that's as near to the exact one as 12 places allow, and a product that fits is always given. That a quotient which fits is always given is only tested.
+- No route lets someone below an administrator change a type or a field, or a viewer change a record or a value.
+
+**Where the proofs stop**
+- They start from a formula as the parser reads it. src/meaning.stet says what it then comes to, and takes each function that isn't named above, such as `round` or `add_months`, from the code. So a function that's wrong would give values that are wrong, though not stale.
+- The order of recalculation comes from a library, and is checked on every call. The proofs about stale values and loops rest on that check. Each loop that's shown is checked too, against the inputs that were saved with its formulas.
+- They don't rule out a panic. A request that panics gets a 500, and saves nothing.
+- They show that a new store starts out right, and that each write keeps it so. Nothing rechecks old values at startup, so a version that changes what a formula means has to recalculate them.
+- They trust the server library's sign-in and store.
 
 **Checked on every write,** which saves nothing if one fails: a value is of its field's kind, a link leads to a record, a formula's fields exist, a field keeps its kind, and nobody types over a computed value or clears one.
 
 **Only tested**
-- Every value equals a full recalculation, an edit lists exactly what changed, it recomputes only as many values as depend on it, and a formula is refused for a loop just when it has one, which is shown. Random edits, moves, deletions and formulas are compared with a separate, slow model.
-- The parser, the type checker, each function and the explanations. Every operation is tried on sample values of every kind that the type checker accepts.
+- That an edit recomputes only as many values as depend on it, that a formula with no loop or mistake is accepted, and that an accepted one never meets a value of the wrong kind. Random edits, moves, deletions and formulas are compared with a separate, slow model, which also checks the values, the changes and the loops. It draws every kind of field, function and rollup, with two links from each type to each type.
+- That an explanation's steps are the model's and end in the stored value, and that it lists just the values that were read. A formula that's only a constant has no steps.
+- The parser, the type checker, each function, and reading and writing numbers as text. Every operation is compared with the model on ordinary, extreme, blank and error values.
 - Crashes, disk faults, retries and editors who work at once, in simulation, and an order of 100,000 lines on the built server.
