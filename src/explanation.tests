@@ -2,6 +2,7 @@ import random
 import ./model { Line, Sheet, Spot, type_of }
 import ./model_pair { Pair }
 import ./shop { define, empty_shop, in_model, record, save, shown }
+import ./state { Cell }
 
 // Order 1 has that many lines, each for two of product 1.
 fn order_with_lines(count: Int) -> State {
@@ -72,6 +73,15 @@ test "an explanation that doesn't fit says so, and its steps can be fetched in p
   }
 
   expect steps == working_of(explain(state, of_order("total"), 0, 1_000)).steps
+}
+
+// No formula can do sums or text with this, so one that tries will panic.
+fn trap() -> Cell { Cell { value: :link(record("trap 1")) } }
+
+test "an explanation that's full doesn't work out the rest of a rollup" {
+  var state = order_with_lines(5)
+  state.cells.put(("line", "amount", "5"), trap())
+  expect working_of(explain(state, of_order("total"), 0, 4)).next_step == 2
 }
 
 fn Place.in_model(self) -> Spot { ("{@record.type_name} {@record.id}", @field) }
