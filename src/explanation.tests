@@ -150,3 +150,44 @@ test "a drawn formula's steps end in its stored value, and list all that it read
     check_explanation(pair, pair.model.recalculated(), asked)
   }
 }
+
+// So its cost is that of what it shows, however much lies behind the value.
+test "an explanation only works with the values that it shows" (seed: u64) {
+  set_time_limit(120s)
+  var rng = random.new(seed), pair = Pair()
+  for _ in 0..100 {
+    taken = pair.step(edit rng) else continue
+    change = rng.choice(taken.outcome.changes) else continue
+    if not pair.state.records.has(change.record.key()) { continue }
+    asked = Place { record: change.record, field: change.field }
+    max_items = Size(1 + rng.below(12))
+    explanation = explain(pair.state, asked, 0, max_items)
+    expect explain(with_traps(pair.state, places_in(explanation)), asked, 0, max_items)
+      == explanation
+  }
+}
+
+fn places_in(explanation: Explanation) -> Set<Place> {
+  var places = Set<Place>()
+  for explained in explanation.values {
+    places.add(explained.place)
+    :computed(working) = explained.origin else continue
+    places.extend(working.steps.flat_map(step => step.reads))
+  }
+
+  places
+}
+
+// Puts a trap in every field of every record, apart from the links and what's `spared`.
+fn with_traps(state: State, spared: Set<Place>) -> State {
+  var trapped = copy state
+  for (type_name, id) in state.records.all().keys() {
+    for (field_id, field) in state.fields_of(type_name) {
+      place = Place { record: RecordId { type_name, id }, field: field_id.name }
+      if field.kind is :link(_) or spared.has(place) { continue }
+      trapped.cells.put((type_name, place.field, id), trap())
+    }
+  }
+
+  trapped
+}
