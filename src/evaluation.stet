@@ -8,7 +8,8 @@ import ./syntax { Expr, FieldPath, Operation, Rollup }
 import ./value { Value }
 
 // Is told the value of each part of a formula as it's worked out, and the record that it was for.
-pub type Observer = fn(RecordId, Expr, Value)
+// It fails to stop the work there.
+pub type Observer<E> = fn(RecordId, Expr, Value) fails E
 
 pub fn evaluate(state: State, record: RecordId, expr: Expr) -> Value {
   claim result == meaning(state, record, expr)
@@ -28,8 +29,13 @@ pub fn evaluate(state: State, record: RecordId, expr: Expr) -> Value {
   evaluate_observed(state, record, expr, (_, _, _) => {})
 }
 
-pub fn evaluate_observed(state: State, record: RecordId, expr: Expr, observe: Observer) -> Value {
-  claim result == meaning(state, record, expr)
+pub fn evaluate_observed<E>(
+  state: State,
+  record: RecordId,
+  expr: Expr,
+  observe: Observer<E>,
+) -> Value fails E {
+  claim if succeeds { result == meaning(state, record, expr) }
 
   value: Value = match expr.form {
     :literal(literal) => literal
@@ -58,14 +64,16 @@ fn follow(state: State, record: RecordId, path: FieldPath) -> Value {
 }
 
 // Conditions work out only the operands that they need, so `if(n = 0, 0, 1 / n)` is never an error.
-fn apply(
+fn apply<E>(
   state: State,
   record: RecordId,
   operation: Operation,
   operands: [Expr],
-  observe: Observer,
-) -> Value {
-  claim result == combined(operation, operands.map(operand => meaning(state, record, operand)))
+  observe: Observer<E>,
+) -> Value fails E {
+  claim if succeeds {
+    result == combined(operation, operands.map(operand => meaning(state, record, operand)))
+  }
 
   if operation is not :choose | :both | :either | :coalesce | :if_error {
     var values = List<Value>()
@@ -95,8 +103,11 @@ fn apply(
 }
 
 // An error in any record that's included is the result, since a total without it would be wrong.
-fn roll_up(state: State, parent: RecordId, rollup: Rollup, observe: Observer) -> Value {
-  claim result == total(shares(state, state.linked(parent.id, rollup.link), rollup))
+fn roll_up<E>(state: State, parent: RecordId, rollup: Rollup, observe: Observer<E>) -> Value
+    fails E {
+  claim if succeeds {
+    result == total(shares(state, state.linked(parent.id, rollup.link), rollup))
+  }
 
   spec parts = shares(state, state.linked(parent.id, rollup.link), rollup)
   proof each_child_has_a_share(state, state.linked(parent.id, rollup.link), rollup)

@@ -54,6 +54,9 @@ fn origin_of(state: State, place: Place, first_step: Size, edit room: Int) -> Or
   :entered(state.cells.get((type_name, place.field, id))?.entry else return :left_blank)
 }
 
+// Stops the evaluator, which might otherwise have most of a large rollup still to do.
+data Full {}
+
 fn work_out(
   state: State,
   record: RecordId,
@@ -63,10 +66,9 @@ fn work_out(
 ) -> Working {
   var working = Working { formula: formula.source, steps: [], next_step: none }, taken: Size = 0
   _ = evaluation.evaluate_observed(state, record, formula.expr(), (at, part, value) => {
-    if part.form is :literal(_) or working.next_step is not none { return }
-    if room <= 0 {
-      working.next_step = taken
-    } else if taken >= first_step {
+    if part.form is :literal(_) { return }
+    if room <= 0 { fail Full {} }
+    if taken >= first_step {
       reads = places_read(state, at, part)
       room -= 1 + reads.size
       working.steps.push(Step {
@@ -78,7 +80,9 @@ fn work_out(
     }
 
     taken += 1
-  })
+  }) catch Full(_) {
+    working.next_step = taken
+  }
 
   working
 }
