@@ -290,6 +290,20 @@ test "a viewer can ask how a value was reached, and who entered what it came fro
   })
 }
 
+test "an explanation whose steps are long texts comes in pages of a modest size" {
+  with_server(() => {
+    owner = open_shop()
+    id = add(owner, "customer", "'name':'{"x".repeat(10_000)}'")
+    source = "length(name{"&''".repeat(600)})"
+    expect put_formula(owner, "customer", "size", source).status() == 200
+    why = owner.get("/types/customer/records/{id}/explain/size")
+    size = why.body.size
+    expect size < 1_200_000
+    expect why.text_at("values.0.value") == "10000"
+    expect why.int_at("values.0.next_step") == why.int_at("values.0.steps.size")
+  })
+}
+
 test "entering the value that a field has already doesn't change who entered it" {
   with_server(() => {
     owner = open_shop()
