@@ -3,6 +3,7 @@ import ./model { Line, Sheet, Spot, type_of }
 import ./model_pair { Pair }
 import ./shop { define, empty_shop, in_model, record, save, shown }
 import ./state { Cell }
+import ./syntax { Source }
 
 // Order 1 has that many lines, each for two of product 1.
 fn order_with_lines(count: Int) -> State {
@@ -190,4 +191,28 @@ fn with_traps(state: State, spared: Set<Place>) -> State {
   }
 
   trapped
+}
+
+type NoteSize = Int where 0 <= it <= 10_000
+type QuoteSize = Int where 0 <= it <= 1_900
+type Items = Int where 1 <= it <= 400
+
+// It's measured as it prints, so whatever is added to an Explanation later is counted too.
+test "long values and formulas don't make an explanation larger than its limit allows" (
+  note_size: NoteSize,
+  quote_size: QuoteSize,
+  max_items: Items,
+) {
+  set_time_limit(120s)
+  var state = empty_shop()
+  _ = save(edit state, "customer 1", "'name':'{"x".repeat(note_size)}'")
+  _ = save(edit state, "order 1", "'customer':'1'")
+  for id in 1..=40 { _ = save(edit state, "line {id}", "'order':'1'") }
+  (name, quote) = ("length(order.customer.name)", "length('{"x".repeat(quote_size)}')")
+  _ = define(edit state, "line.size", Source("{name} + {quote}"))
+  _ = define(edit state, "order.total", Source("sum(line.order, {each(name, quote, "size")})"))
+
+  // The last step and the last value may each go over the limit.
+  size = "{explain(state, of_order("total"), 0, max_items)}".size
+  expect size <= 800 * max_items + 25_000
 }
