@@ -49,7 +49,7 @@ The roles are viewer, editor and administrator, and each may do all that the ear
 
 - **Values.** A number is sent back as a string, such as `"19.99"`, and may be sent in as either. A date is `"2027-01-31"`, a link is a record's id, a blank is null, and an error is `{"error":"division_by_zero"}`. The other errors are `number_too_large`, `not_a_whole_number`, `no_such_date` and `text_too_long`.
 - **An edit** returns its record's `id`, the `changes` (each with `type`, `id`, `field`, `was` and `now`), and how many values were `recomputed`.
-- **An explanation** has `values`: the one you asked about, and then each one behind it. A computed one has its `formula` and `steps`, and a plain one says who `entered` it. After about 2,000 items it stops, with `is_complete` false. Then ask about a value that's missing, or pass a value's `next_step` as `?from_step=`.
+- **An explanation** has `values`: the one you asked about, and then each one behind it. A computed one has its `formula` and `steps`, and a plain one says who `entered` it. After about 2,000 items or 1 MB of text it stops, with `is_complete` false. Then ask about a value that's missing, or pass a value's `next_step` as `?from_step=`.
 - **A list** has `items` and `next`, and takes `?limit=` and `?from=NEXT`.
 - **A refusal** has an `error` and a `message`. A bad formula also has a `position`, and a loop has `loop`.
 - A write that repeats an `Idempotency-Key` header isn't done twice.

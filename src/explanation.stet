@@ -22,13 +22,15 @@ pub data Explained { place: Place, value: Value, origin: Origin }
 pub data Explanation { values: List<Explained>, is_complete: Bool }
 
 // Leaves out the value's steps before `first_step`, and stops once it has about `max_items` values,
-// steps and reads.
+// steps and reads. One with long text counts as several.
 pub fn explain(state: State, asked: Place, first_step: Size, max_items: Size) -> Explanation {
   var values = List<Explained>(), room: Int = max_items, has_all_steps = first_step == 0
   var places: List<Place> = [asked], seen = Set.of([asked])
   while values.size < places.size and room > 0 {
     place = copy places[values.size]
     origin = origin_of(state, place, if values.is_empty() { first_step } else { 0 }, edit room)
+    value = state.value(place.record, place.field)
+    room -= items_for(if origin is :computed(working) { working.formula } else { "" }, value)
     if origin is :computed(working) {
       if working.next_step is not none { has_all_steps = false }
       for input in working.steps.flat_map(step => step.reads) {
@@ -37,12 +39,18 @@ pub fn explain(state: State, asked: Place, first_step: Size, max_items: Size) ->
       }
     }
 
-    room -= 1
-    values.push(Explained { place, value: state.value(place.record, place.field), origin })
+    values.push(Explained { place, value, origin })
   }
 
   is_complete = has_all_steps and values.size == places.size
   Explanation { values, is_complete }
+}
+
+const bytes_per_item = 500
+
+// How many items it counts as to show a formula, or a part of one, with what it came to.
+fn items_for(source: Str, value: Value) -> Int {
+  1 + (source.size + if value is :text(text) { text.size } else { 0 }) / bytes_per_item
 }
 
 fn origin_of(state: State, place: Place, first_step: Size, edit room: Int) -> Origin {
@@ -69,14 +77,9 @@ fn work_out(
     if part.form is :literal(_) { return }
     if room <= 0 { fail Full {} }
     if taken >= first_step {
-      reads = places_read(state, at, part)
-      room -= 1 + reads.size
-      working.steps.push(Step {
-        record: at,
-        text: formula.source[part.start..part.end],
-        value,
-        reads,
-      })
+      (text, reads) = (formula.source[part.start..part.end], places_read(state, at, part))
+      room -= items_for(text, value) + reads.size
+      working.steps.push(Step { record: at, text, value, reads })
     }
 
     taken += 1
