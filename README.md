@@ -76,6 +76,7 @@ An edit is saved in one change with all that follows from it, and other writes w
 **Proved**
 - **No value is stale.** After a write by any route, each computed value is what its formula gives from the values that are stored, which is what a full recalculation would give. That covers edits, moves, deletions and new formulas.
 - **An edit lists exactly what changed:** each value that's different, once, with what it was and is. It sets the plain values that it was given, and no others. Turning the request into values, and the list into JSON, is only tested.
+- Defining a field or a formula, or adding or deleting a type, changes no value that an editor entered. Deleting a field changes only its own.
 - **No route saves a formula that depends on itself,** by any field that it names.
 - An edit to a record that exists isn't refused if its fields are plain and its links lead to records. Nobody's edit sets or clears a computed value.
 - A formula's `+` and `-` on numbers give the exact answer if that fits, and `number_too_large` if it doesn't. So do `sum` and `count`, over just the records that link here and pass the filter. A rollup that meets errors gives that of the lowest id.
@@ -90,7 +91,7 @@ An edit is saved in one change with all that follows from it, and other writes w
 - They show that a new store starts out right, and that each write keeps it so. Nothing rechecks old values at startup, so a version that changes what a formula means has to recalculate them.
 - They trust the server library's sign-in and store.
 
-**Checked on every write,** which saves nothing if one fails: a value is of its field's kind, a link leads to a record, a formula's fields exist, a field keeps its kind, and nobody types over a computed value or clears one.
+**Checked on every write,** which saves nothing if one fails: a value is of its field's kind, a link leads to a record, a formula's fields exist, a field keeps its kind and stays plain or computed, and nobody types over a computed value or clears one.
 
 **Only tested**
 - That an edit recomputes only as many values as depend on it, that a formula with no loop or mistake is accepted, and that an accepted one never meets a value of the wrong kind. Random edits, moves, deletions and formulas are compared with a separate, slow model, which also checks the values, the changes and the loops. It draws every kind of field, function and rollup, with two links from each type to each type.

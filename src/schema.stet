@@ -18,6 +18,7 @@ import ./value { Kind }
 pub fn add_type(edit state: State, name: Str) {
   claim if succeeds and is_sound(old state) { is_sound(state) }
   claim if succeeds { state.types.has(name) }
+  claim keeps_entered_values(old state, state)
 
   if state.types.has(name) { fail Refusal(:taken, "there's already a type called {name}") }
   state.types.insert(name, RecordType {})
@@ -35,6 +36,7 @@ pub fn check_field_exists(state: State, id: FieldId) {
 pub fn define_plain(edit state: State, id: FieldId, kind: Kind) {
   claim if succeeds and is_sound(old state) { is_sound(state) }
   claim if succeeds { state.fields.get(id.key())?.kind == kind }
+  claim keeps_entered_values(old state, state)
 
   check_type_exists(state, id.type_name)
   if kind is :link(target) and not state.types.has(target) {
@@ -55,6 +57,7 @@ pub fn define_formula(edit state: State, id: FieldId, kind: Kind, source: Source
     }
   }
 
+  claim if succeeds { keeps_entered_values(old state, state) }
   claim if succeeds { state.formula_of(id)?.source == source }
   claim if succeeds { lists_exactly(result.changes, old state, state) }
 
@@ -141,6 +144,7 @@ pub fn delete_field(edit state: State, id: FieldId) {
 pub fn delete_type(edit state: State, name: Str) {
   claim if succeeds and is_sound(old state) { is_sound(state) }
   claim if succeeds { not state.types.has(name) }
+  claim keeps_entered_values(old state, state)
 
   check_type_exists(state, name)
   if state.records.count_under(name) > 0 { fail Refusal(:in_use, "{name} still has records") }
@@ -172,4 +176,13 @@ pub fn delete_type(edit state: State, name: Str) {
 fn check_unused(name: Str, users: [FieldId]) {
   if users.is_empty() { return }
   fail Refusal(:in_use, "{name} is used by {Set.of(users).map(user => "{user}").join(", ")}")
+}
+
+// Whether each field that was plain `before` still has the same values.
+spec fn keeps_entered_values(before: State, after: State) -> Bool {
+  every place: Place {
+    if before.has_field(place.field_id()) and before.formula_of(place.field_id()) is none {
+      after.at(place) == before.at(place)
+    }
+  }
 }

@@ -272,6 +272,13 @@ fn guard_values(before: State, after: State, edit tx: Tx) {
 
   tx.guard_rule("a field keeps its kind", kind_is_kept)
 
+  // Otherwise a formula would replace what editors entered, or its answers would pass for theirs.
+  origin_is_kept = after.fields.all_changes(before.fields, (_, was, now) => {
+    was is none or now is none or (was?.formula is none) == (now?.formula is none)
+  })
+
+  tx.guard_rule("a field stays plain or computed", origin_is_kept)
+
   values_fit = after.cells.all_changes(before.cells, ((type_name, name, id), _, now) => {
     cell = now else return true
     field = after.fields.get((type_name, name)) else return false

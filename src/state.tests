@@ -50,6 +50,14 @@ test "a field keeps its kind" {
   expect not is_allowed(:administrator, state => state.fields.put(note, Field { kind: :date }))
 }
 
+test "a field stays plain or computed" {
+  computed = Field { kind: :text, formula: Formula { source: "'hey'", inputs: [] } }
+  greeting: (Text, Text) = ("order", "greeting")
+  expect is_allowed(:administrator, state => state.fields.put(greeting, computed))
+  expect not is_allowed(:administrator, state => state.fields.put(note, computed))
+  expect not is_allowed(:administrator, state => state.fields.put(greeting, Field { kind: :text }))
+}
+
 test "viewers change no records" {
   role = each(Role.viewer, Role.editor)
   expect (role is :editor)
