@@ -81,7 +81,7 @@ An edit is saved in one change with all that follows from it, and other writes w
 - An edit to a record that exists isn't refused if its fields are plain and its links lead to records. Nobody's edit sets or clears a computed value.
 - A formula's `+` and `-` on numbers give the exact answer if that fits, and `number_too_large` if it doesn't. So do `sum` and `count`, over just the records that link here and pass the filter. A rollup that meets errors gives that of the lowest id.
 - A formula's `/` on two numbers gives `division_by_zero` just when the divisor is zero.
-- The functions behind `*` and `/` give an answer that's as near to the exact one as 12 places allow, and a product that fits is always given. That a quotient which fits is always given is only tested.
+- A formula's `*` and `/` on two numbers give an error, or a number that's as near to the exact answer as 12 places allow. A product that fits is always given. That a quotient which fits is always given, and which way a tie goes, are only tested.
 - No route lets someone below an administrator change a type or a field, or a viewer change a record or a value.
 
 **Where the proofs stop**

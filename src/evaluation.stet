@@ -1,5 +1,5 @@
 // Works out a checked formula for one record, from the values that are stored now.
-import ./meaning { at_end, combined, exactly, meaning, share, shares, total, units_of }
+import ./meaning { at_end, combined, is_right_answer, meaning, share, shares, total, units_of }
 import ./names { RecordId }
 import ./number { Number }
 import ./operations
@@ -14,16 +14,11 @@ pub type Observer<E> = fn(RecordId, Expr, Value) fails E
 pub fn evaluate(state: State, record: RecordId, expr: Expr) -> Value {
   claim result == meaning(state, record, expr)
 
-  // A formula's + and - are exact, and its / never hides a zero.
+  // A formula's + and - are exact, its * and / are as near as can be, and / never hides a zero.
   claim if expr.form is :apply(operation, [left, right])
       and meaning(state, record, left) is :number(a)
       and meaning(state, record, right) is :number(b) {
-    match operation {
-      :add => result == exactly(a.units + b.units)
-      :subtract => result == exactly(a.units - b.units)
-      :divide => (result is :error(:division_by_zero)) == (b.units == 0)
-      else => true
-    }
+    is_right_answer(operation, a, b, result)
   }
 
   evaluate_observed(state, record, expr, (_, _, _) => {})

@@ -1,7 +1,7 @@
 // What a formula comes to, as NOTES.md defines it. Only claims use this: evaluation.stet is proved
 // to give the same value.
 import ./names { Place, RecordId }
-import ./number { Number, fits }
+import ./number { Number, fits, fraction_fits, is_nearest }
 import ./operations
 import ./state { State }
 import ./syntax { Expr, FieldPath, Operation, Rollup }
@@ -83,4 +83,24 @@ pub spec fn units_of(value: Value) -> Int {
 // The number that has this many trillionths, if it fits.
 pub spec fn exactly(units: Int) -> Value {
   if fits(units) { :number(Number { units }) } else { :error(:number_too_large) }
+}
+
+// Whether `answer` is right for this operator on two numbers. Any answer will do for a function.
+pub spec fn is_right_answer(operation: Operation, a: Number, b: Number, answer: Value) -> Bool {
+  one = 1_000_000_000_000
+  match operation {
+    :add => answer == exactly(a.units + b.units)
+    :subtract => answer == exactly(a.units - b.units)
+    :multiply => match answer {
+      :number(product) => is_nearest(product.units, a.units * b.units, one)
+      :error(_) => not fraction_fits(a.units * b.units, one)
+      else => false
+    }
+    :divide => match answer {
+      :number(quotient) => b.units != 0 and is_nearest(quotient.units, a.units * one, b.units)
+      :error(problem) => (problem is :division_by_zero) == (b.units == 0)
+      else => false
+    }
+    else => true
+  }
 }

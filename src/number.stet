@@ -121,12 +121,12 @@ pub fn Number.rounded(self, kept_places: Int) -> Number {
 pub spec fn fits(units: Int) -> Bool { units.abs() < 1_000_000_000_000_000 * 1_000_000_000_000_000 }
 
 // The same for an exact fraction, whichever way it's rounded.
-spec fn fraction_fits(numerator: Int, denominator: Int) -> Bool {
+pub spec fn fraction_fits(numerator: Int, denominator: Int) -> Bool {
   largest = 1_000_000_000_000_000 * 1_000_000_000_000_000 - 1
   denominator != 0 and numerator.abs() <= largest * denominator.abs()
 }
 
 // Whether no whole number is nearer than `answer` to the exact fraction.
-spec fn is_nearest(answer: Int, numerator: Int, denominator: Int) -> Bool {
+pub spec fn is_nearest(answer: Int, numerator: Int, denominator: Int) -> Bool {
   2 * (answer * denominator - numerator).abs() <= denominator.abs()
 }

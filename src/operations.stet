@@ -2,7 +2,7 @@
 // typing.check, so an operand of the wrong kind is a bug.
 import time { Date }
 import unicode
-import ./meaning { exactly }
+import ./meaning { is_right_answer }
 import ./number { Number }
 import ./problem { Problem }
 import ./syntax { Operation }
@@ -15,14 +15,7 @@ pub fn apply(operation: Operation, operands: [Value]) -> Value {
     result is :error(_)
   }
 
-  claim if operands is [:number(a), :number(b)] {
-    match operation {
-      :add => result == exactly(a.units + b.units)
-      :subtract => result == exactly(a.units - b.units)
-      :divide => (result is :error(:division_by_zero)) == (b.units == 0)
-      else => true
-    }
-  }
+  claim if operands is [:number(a), :number(b)] { is_right_answer(operation, a, b, result) }
 
   if operands.first_where(operand => operand is :error(_)) is some(problem) { return problem }
   calculate(operation, operands) catch problem { :error(problem) }
