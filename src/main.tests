@@ -50,6 +50,8 @@ test "administrators hand out roles, and only the owner can remove an administra
     expect ed.put("/members/{ed_id}/role", `{"role":"administrator"}`).status() == 403
 
     expect ada.put("/members/{ed_id}/role", `{"role":"owner"}`).status() == 400
+    second_owner = `{"name":"olga","password":"olga password","role":"owner"}`
+    expect each(ada, log_in("owner")).post("/members", second_owner).status() == 400
     expect ada.put("/members/{ed_id}/role", `{"role":"administrator"}`).status() == 204
     expect ed.post("/types", `{"name":"order"}`).status() == 201
 
@@ -417,12 +419,28 @@ fn spent(viewer: TestClient, customer: Str) -> Text {
   viewer.get("/types/customer/records/{customer}").text_at("values.spent")
 }
 
+// Returns an administrator who was removed while they were signed in.
+fn removed_member(name: Str) -> TestClient {
+  id = add_member(name, :administrator)
+  client = log_in(name)
+  expect log_in("owner").delete("/members/{id}").status() == 204
+  client
+}
+
 // Sends one request that works to each route that the next two tests couldn't guess one for.
 fn set_up_team(name: Str) -> Customer {
   admin = member_in_role("{name}_admin", :administrator)
   (editor, viewer) =
     (member_in_role("{name}_editor", :editor), member_in_role("{name}_viewer", :viewer))
-  spare = member_in_role("{name}_spare", :editor)
+  removed = removed_member("{name}_removed")
+  logged_out = member_in_role("{name}_away", :administrator)
+  expect logged_out.post("/logout", "").status() == 204
+  spare_id = add_member("{name}_spare", :editor)
+  passwords =
+    json.object().put("old_password", "{name}_spare password").put("password", "my own words")
+  expect log_in("{name}_spare").post("/password", passwords.finish()).status() == 200
+  expect admin.put("/members/{spare_id}/role", `{"role":"viewer"}`).status() == 204
+  _ = admin.post("/types", json.object().put("name", "spare_{name.lower_ascii()}").finish())
   type_name = "t_{name.lower_ascii()}"
   _ = admin.post("/types", json.object().put("name", type_name).finish())
   define(admin, type_name, "note", `{"kind":"text"}`)
@@ -444,12 +462,13 @@ fn set_up_team(name: Str) -> Customer {
   schema_writes = "POST PUT DELETE /types/* except /types/:type_name/records/*"
   Customer {
     people: [admin, editor, viewer],
-    leavers: [(spare, spare.new_request("POST", "/logout", ""))],
     refused: [
       (viewer, "POST PUT PATCH DELETE /types/*"),
       (editor, schema_writes),
       (viewer, "/members/*"),
       (editor, "/members/*"),
+      (removed, "/* except /login /healthz"),
+      (logged_out, "/* except /login /healthz"),
     ],
   }
 }
