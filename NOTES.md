@@ -4,6 +4,8 @@
 - **May a formula read the same field of another record?** A category's total that adds up its subcategories' totals is one example. Loops are found between fields, and not between records, so it's refused. In return, no edit to a record can ever make a loop.
 - **Is a blank number zero?** Here it isn't: `price - discount` is blank while the discount is, and `sum` skips blanks. A formula that means zero says `coalesce(discount, 0)`.
 - **How exact are products and quotients?** The spec only says that sums are. The others are rounded at the 12th decimal place, with ties going to the even digit.
+- **May an edit be refused for reaching too far?** Here it's saved in one change, so nobody sees a stale value, and README.md gives the limits on that. A price that a million values depend on may then only be editable while nobody else writes. Recalculating in the background would lift the limits, but values would be stale meanwhile.
+- **Does an editor need the list of changes after a lost reply?** Here a retry gets it only if the reply was small enough to keep (see the last rule below). Always giving it would take a saved history of changes.
 
 ## Rules that must always hold
 1. No value is ever stale. Each equals what a full recalculation would give, whatever was edited, moved, deleted or redefined.
@@ -28,4 +30,4 @@
 - A sum or a count of no records is 0. `add_months` ends on the month's last day if the day doesn't exist.
 - A new record's changes go from null, and a deleted record's go to null. Entering the value that a field already has changes nothing, not even who entered it.
 - Of two edits to the same field, the later one wins.
-- A repeat of a write whose reply was over 1 MiB gets 409 `already_done`, and not the list of changes.
+- A repeat of a write whose reply was over 1 MiB, or over 2,000 bytes once memory is half full, gets 409 `already_done`, and not the list of changes.

@@ -70,7 +70,7 @@ Nothing converts by itself, so write `'Total: ' & text(total)`. NOTES.md says ho
 ## Sizes
 A number has up to 18 digits before the point and 12 after it. Text has up to 10,000 bytes, and a formula 2,000, with brackets about 70 deep. There may be 200 types, with 200 fields each.
 
-An edit is saved in one change with all that follows from it, and other writes wait for it. A rollup that's affected reads all of its records again, which took 0.1 s for 100,000. An edit that changed 100,000 values took about 1 s, and one that changed 900,000 took 9 s. One that needs over 20 s, 1 GiB of memory or 256 MiB of writes is refused whole. All the data is held in memory.
+An edit is saved in one change with all that follows from it, and other writes wait for it. A rollup that's affected reads all of its records again, which took 0.1 s for 100,000. An edit that changed 100,000 values took about 1 s, and one that changed 900,000 took 9 s. One that needs over 60 s, 1 GiB of memory or 256 MiB of writes is refused whole. So is one that keeps another write, or a login, waiting for 10 s. All the data is held in memory.
 
 ## What's proved, and what isn't
 **Proved**
@@ -78,7 +78,7 @@ An edit is saved in one change with all that follows from it, and other writes w
 - **An edit lists exactly what changed:** each value that's different, once, with what it was and is. It sets the plain values that it was given, and no others. Turning the request into values, and the list into JSON, is only tested.
 - Defining a field or a formula, or adding or deleting a type, changes no value that an editor entered. Deleting a field changes only its own.
 - **No route saves a formula that depends on itself,** by any field that it names.
-- An edit to a record that exists isn't refused if its fields are plain and its links lead to records. Nobody's edit sets or clears a computed value.
+- Once its values have been read, an edit to a record that exists is refused just if it sets a computed field or links to no record. The limits under Sizes, and the checks below, may still stop it from being saved. Nobody's edit sets or clears a computed value.
 - A formula's `+` and `-` on numbers give the exact answer if that fits, and `number_too_large` if it doesn't. So do `sum` and `count`, over just the records that link here and pass the filter. A rollup that meets errors gives that of the lowest id.
 - A formula's `/` on two numbers gives `division_by_zero` just when the divisor is zero.
 - A formula's `*` and `/` on two numbers give an error, or a number that's as near to the exact answer as 12 places allow. A product that fits is always given. That a quotient which fits is always given, and which way a tie goes, are only tested.
@@ -88,7 +88,7 @@ An edit is saved in one change with all that follows from it, and other writes w
 - They start from a formula as the parser reads it. src/meaning.stet says what it then comes to, and takes each function that isn't named above, such as `round` or `add_months`, from the code. So a function that's wrong would give values that are wrong, though not stale.
 - The order of recalculation comes from a library, and is checked on every call. The proofs about stale values and loops rest on that check. Each loop that's shown is checked too, against the inputs that were saved with its formulas.
 - They don't rule out a panic. A request that panics gets a 500, and saves nothing.
-- They show that a new store starts out right, and that each write keeps it so. Nothing rechecks old values at startup, so a version that changes what a formula means has to recalculate them.
+- They show that a new store starts out right, and that each write keeps it so. Nothing rechecks old values at startup, so a version that changes what a formula means has to recalculate them. Putting a formula again recalculates it in every record.
 - They trust the server library's sign-in and store.
 
 **Checked on every write,** which saves nothing if one fails: a value is of its field's kind, a link leads to a record, a formula's fields exist, a field keeps its kind and stays plain or computed, and nobody types over a computed value or clears one.
@@ -96,5 +96,6 @@ An edit is saved in one change with all that follows from it, and other writes w
 **Only tested**
 - That an edit recomputes only as many values as depend on it, that a formula with no loop or mistake is accepted, and that an accepted one never meets a value of the wrong kind. Random edits, moves, deletions and formulas are compared with a separate, slow model, which also checks the values, the changes and the loops. It draws every kind of field, function and rollup, with two links from each type to each type.
 - That an explanation's steps are the model's and end in the stored value, and that it lists just the values that were read. A formula that's only a constant has no steps.
+- That an explanation stays within its size, and that its first page only works with the values that it shows. A later page also works out the steps that it skips.
 - The parser, the type checker, each function, and reading and writing numbers as text. Every operation is compared with the model on ordinary, extreme, blank and error values.
 - Crashes, disk faults, retries and editors who work at once, in simulation, and an order of 100,000 lines on the built server.
