@@ -17,8 +17,11 @@ fn sample() -> State {
   state
 }
 
+// Like the service, this only evaluates a formula that the type checker accepts.
 fn on_order(source: Str) -> Text {
-  shown(evaluate(sample(), record("order 1"), syntax.parse(source)))
+  (state, expr) = (sample(), syntax.parse(source))
+  _ = typing.kind_of(state, "order", expr)
+  shown(evaluate(state, record("order 1"), expr))
 }
 
 test "arithmetic" {
