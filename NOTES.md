@@ -1,11 +1,7 @@
 # Notes
 
 ## Open questions
-- **May a formula read the same field of another record?** A category's total that adds up its subcategories' totals is one example. Loops are found between fields, and not between records, so it's refused. In return, no edit to a record can ever make a loop.
-- **Is a blank number zero?** Here it isn't: `price - discount` is blank while the discount is, and `sum` skips blanks. A formula that means zero says `coalesce(discount, 0)`.
-- **How exact are products and quotients?** The spec only says that sums are. The others are rounded at the 12th decimal place, with ties going to the even digit.
-- **May an edit be refused for reaching too far?** Here it's saved in one change, so nobody sees a stale value, and README.md gives the limits on that. A price that a million values depend on may then only be editable while nobody else writes. Recalculating in the background would lift the limits, but values would be stale meanwhile.
-- **Does an editor need the list of changes after a lost reply?** Here a retry gets it only if the reply was small enough to keep (see the last rule below). Always giving it would take a saved history of changes.
+None.
 
 ## Rules that must always hold
 1. No value is ever stale. Each equals what a full recalculation would give, whatever was edited, moved, deleted or redefined.
@@ -15,14 +11,20 @@
 5. A sum is exact. A division by zero or a number that's too large shows as an error, and never as a wrong number.
 6. Only administrators change types and formulas, only editors and administrators change records, and nobody types over a computed value or clears one.
 7. An edit is saved together with all that follows from it, or not at all.
+8. A search gives me every record that matches and no other, in the order that I asked for.
+9. A search's count and sum are exact, and cover all of its pages. An error is never passed off as a number.
+10. While I page through a search, a record that keeps matching and keeps its sort value comes exactly once, whatever else is edited.
 
 ## Other rules
 - Every member may read every record. Nobody signs up by themselves, and what a removed member entered stays.
 - A name is 1 to 64 of a-z, 0-9 and _, starts with a letter, and isn't `and`, `or`, `not`, `true`, `false` or `where`.
 - A field keeps its name and kind, and stays plain or computed, until it's deleted. A link is always plain, and leads to at most one record.
 - A value depends on all that its formula names, in both branches of a condition. If it's recomputed and comes out the same, what reads it isn't recomputed.
+- Loops are found between fields, and not between records. So a total over a tree of one type, such as a category's that adds up its subcategories' totals, is a loop and is refused.
 - There's no `today()`, since a value would go stale without any edit.
 - A number that's entered with too many digits is refused, and not rounded. Trailing zeros aren't kept, so 1.50 comes back as "1.5". `round` sends ties away from zero.
+- Products and quotients are rounded at the 12th decimal place, with ties going to the even digit.
+- A blank isn't zero: `price - discount` is blank while the discount is, and `sum` skips blanks.
 - Arithmetic, `min`, `max` and the date functions give a blank if they're given one, and so does a path through a blank link. A blank divided by zero is still an error.
 - A blank counts as false in a condition, and equals only a blank or false. `<`, `<=`, `>` and `>=` are false if either side is blank.
 - Empty text is blank, and text functions treat a blank as empty. Text is compared exactly and ordered by code point, and `length` counts code points.
@@ -30,4 +32,8 @@
 - A sum or a count of no records is 0. `add_months` ends on the month's last day if the day doesn't exist.
 - A new record's changes go from null, and a deleted record's go to null. Entering the value that a field already has changes nothing, not even who entered it.
 - Of two edits to the same field, the later one wins.
-- A repeat of a write whose reply was over 1 MiB, or over 2,000 bytes once memory is half full, gets 409 `already_done`, and not the list of changes.
+- An edit that reaches too far, by the limits in README.md, is refused whole. Nothing is recalculated in the background.
+- A retry needn't repeat a large list of changes. A repeat of a write whose reply was over 1 MiB, or over 2,000 bytes once memory is half full, gets 409 `already_done`, and not the list of changes.
+- A search's empty `from` asks for the first page, as a list's does. Any other empty parameter is refused, and so is one that's sent twice, or a `linked` with nothing after its colon.
+- A search's formula that's too long is a `bad_formula`, at the first character that doesn't fit.
+- A `from` needs the same `sort`, letter for letter, but `linked`, `where`, `sum` and `limit` may change between pages. It's refused if its sort value is no longer of the kind that `sort` gives, as after a field is deleted and defined anew.

@@ -67,6 +67,8 @@ The roles are viewer, editor and administrator, and each may do all that the ear
 
 Nothing converts by itself, so write `'Total: ' & text(total)`. NOTES.md says how blanks and errors spread.
 
+**A blank isn't zero.** If an order's total is `sum(line.order, price) - discount`, it's blank while the discount is, and that order drops out of any sum of totals unnoticed. Write `sum(line.order, price) - coalesce(discount, 0)`.
+
 ## Sizes
 A number has up to 18 digits before the point and 12 after it. Text has up to 10,000 bytes, and a formula 2,000, with brackets about 70 deep. There may be 200 types, with 200 fields each.
 
