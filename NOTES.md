@@ -35,5 +35,5 @@ None.
 - An edit that reaches too far, by the limits in README.md, is refused whole. Nothing is recalculated in the background.
 - A retry needn't repeat a large list of changes. A repeat of a write whose reply was over 1 MiB, or over 2,000 bytes once memory is half full, gets 409 `already_done`, and not the list of changes.
 - A search's empty `from` asks for the first page, as a list's does. Any other empty parameter is refused, and so is one that's sent twice, or a `linked` with nothing after its colon.
-- A search's formula that's too long is a `bad_formula`, at the first character that doesn't fit.
+- A search's formula that's too long is a `bad_formula`, at position 1.
 - A `from` needs the same `sort`, letter for letter, but `linked`, `where`, `sum` and `limit` may change between pages. It's refused if its sort value is no longer of the kind that `sort` gives, as after a field is deleted and defined anew.

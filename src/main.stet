@@ -14,12 +14,13 @@ import ./accounts
 import ./explanation_routes
 import ./record_routes
 import ./schema_routes
+import ./search_routes
 import ./state { database }
 
 // An edit or a formula is saved in one change with all that follows from it, so that nobody sees a
 // stale value. One price may reach every order, so these routes get far more than the usual limits.
-// So does an explanation, whose last page takes as long as its value did. `cpu` only limits each
-// stretch of work, and `time_limit` is what ends a long one.
+// So do a search, and an explanation, whose last page takes as long as its value did. `cpu` only
+// limits each stretch of work, and `time_limit` is what ends a long one.
 const recalculating = http.Options { cpu: 20s, time_limit: 60s, memory: 1 << 30, max_body: 4 << 20 }
 const store_options = saved_state.Options { max_change_bytes: 256 << 20 }
 
@@ -29,6 +30,7 @@ fn add_routes(edit router: http.Router<Text>) {
     schema_routes.add_routes(edit group)
     record_routes.add_routes(edit group)
     explanation_routes.add_routes(edit group)
+    search_routes.add_routes(edit group)
   })
 
   router.health("/healthz", () => true)

@@ -419,6 +419,125 @@ fn spent(viewer: TestClient, customer: Str) -> Text {
   viewer.get("/types/customer/records/{customer}").text_at("values.spent")
 }
 
+// `ids` has each customer's name, each order's letter and each line's amount.
+data Orders { owner: TestClient, viewer: TestClient, ids: Map<Text, Text> }
+
+fn five_orders() -> Orders {
+  owner = open_shop()
+  define(owner, "order", "guests", `{"kind":"number"}`)
+  define(owner, "line", "amount", `{"kind":"number"}`)
+  expect put_formula(owner, "order", "total", "sum(line.order, amount)").status() == 200
+  var ids = Map<Text, Text>()
+  for name in ["Ann", "Bob"] { ids[name] = add(owner, "customer", "'name':'{name}'") }
+  (ann, bob) = ("'customer':'{ids["Ann"]}'", "'customer':'{ids["Bob"]}'")
+  orders = [
+    ("A", "{ann},'paid':true,'placed':'2027-01-05','guests':2", "0.1 0.2"),
+    ("B", "{bob},'paid':false,'placed':'2026-12-31','guests':0", "100"),
+    ("C", "{ann}", "9"),
+    ("D", "{ann},'paid':true,'placed':'2027-01-05','guests':4", "60 40"),
+    ("E", "'paid':false,'placed':'2027-01-02','guests':1", ""),
+  ]
+
+  for (letter, members, amounts) in orders {
+    ids[letter] = add(owner, "order", members)
+    for amount in amounts.words() {
+      ids[amount] = add(owner, "line", "'order':'{ids[letter]}','amount':{amount}")
+    }
+  }
+
+  Orders { owner, viewer: member_in_role("vi", :viewer), ids }
+}
+
+// `query` is written without its escapes, as in "where=not paid&limit=2".
+fn search(viewer: TestClient, type_name: Str, query: Str) -> Reply {
+  escaped = query.split('&').map(pair => match pair.cut('=') {
+    (name, some(value)) => "{name}={value.percent_encode()}"
+    else => "{pair}"
+  })
+
+  viewer.get("/types/{type_name}/search?{escaped.join("&")}")
+}
+
+fn Orders.search(self, type_name: Str, query: Str) -> Reply { search(@viewer, type_name, query) }
+
+fn ids_in(page: Reply) -> List<Text> {
+  List.filled_by(Size(page.int_at("items.size")), i => page.text_at("items.{i}.id"))
+}
+
+// Returns the page's records, as in "B C".
+fn Orders.names_in(self, page: Reply) -> Text {
+  ids_in(page).flat_map(id => @ids.keys().filter(name => @ids[name] == id)).join(" ")
+}
+
+test "a search pages through the records that match, and counts them all on each page" {
+  with_server(() => {
+    shop = five_orders()
+    first = shop.search("order", "where=not paid&limit=2&from=")
+    last = shop.search("order", "where=not paid&limit=2&from={first.text_at("next")}")
+    expect shop.names_in(first) == "B C" and first.int_at("count") == 3
+    expect shop.names_in(last) == "E" and last.int_at("count") == 3
+    expect last.json_at("next") == "null"
+    expect shop.search("order", "where=not paid&limit=3").json_at("next") == "null"
+
+    expect shop.viewer.get("/types/order/search").json_at("items")
+      == shop.viewer.get("/types/order/records").json_at("items")
+    expect shop.search("order", "where=false").body
+      == `{"items":[],"next":null,"count":0,"undecided":0}`
+  })
+}
+
+test "a record whose `where` is an error doesn't match, and is counted as undecided" {
+  with_server(() => {
+    shop = five_orders()
+    found = shop.search("order", "where=total / guests > 1")
+    expect shop.names_in(found) == "D"
+    expect found.json_at("count") == "1" and found.json_at("undecided") == "1"
+  })
+}
+
+// Returns what a 400 says, as in "bad_request in limit" or "bad_formula in sum at 8".
+fn fault_in(reply: Reply) -> Text {
+  expect reply.status() == 400
+  fault = "{reply.text_at("error")} in {reply.text_at("field")}"
+  if reply.contains("position") { "{fault} at {reply.int_at("position")}" } else { fault }
+}
+
+test "a search that's refused names the parameter, even if there are no records" {
+  with_server(() => {
+    owner = open_shop_with_totals()
+    refused: List<(Text, Text)> = [
+      ("where=total", "bad_formula in where at 1"),
+      ("where='é' = customer.nam", "bad_formula in where at 7"),
+      ("where=", "bad_formula in where at 1"),
+      ("where=paid{" ".repeat(1_997)}", "bad_formula in where at 1"),
+      ("where=paid&where=paid", "bad_request in where"),
+      ("wher=paid", "bad_request in wher"),
+      ("filter=paid", "bad_request in filter"),
+      ("paid", "bad_request in paid"),
+      ("from=zzz", "bad_request in from"),
+      ("limit=0", "bad_request in limit"),
+      ("limit=201", "bad_request in limit"),
+      ("limit=many", "bad_request in limit"),
+    ]
+
+    for (query, fault) in refused { expect fault_in(search(owner, "order", query)) == fault }
+    expect search(owner, "shop", "where=paid").status() == 404
+    expect search(anonymous(), "order", "").status() == 401
+  })
+}
+
+test "a search's page of large records ends where a list's does" {
+  with_server(() => {
+    owner = open_shop()
+    for i in 0..30 { define(owner, "customer", "note{i}", `{"kind":"text"}`) }
+    notes = List.filled_by(30, i => "'note{i}':'{"x".repeat(10_000)}'").join(",")
+    ids = List.filled_by(6, _ => add(owner, "customer", notes))
+    first = search(owner, "customer", "")
+    expect ids_in(first) == ids[..4] and ids_in(owner.get("/types/customer/records")) == ids[..4]
+    expect ids_in(search(owner, "customer", "from={first.text_at("next")}")) == ids[4..]
+  })
+}
+
 // Returns an administrator who was removed while they were signed in.
 fn removed_member(name: Str) -> TestClient {
   id = add_member(name, :administrator)
@@ -458,6 +577,7 @@ fn set_up_team(name: Str) -> Customer {
   child = add(editor, type_name, "'size':2")
   _ = editor.patch("/types/{type_name}/records/{child}", values("'parent':'{parent}'"))
   _ = viewer.get("/types/{type_name}/records/{parent}/explain/share")
+  _ = viewer.get("/types/{type_name}/search?where=share%3E0")
 
   schema_writes = "POST PUT DELETE /types/* except /types/:type_name/records/*"
   Customer {

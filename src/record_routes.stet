@@ -22,9 +22,10 @@ pub fn add_routes(edit router: http.Router<Text>) {
   router.write("DELETE /types/:type_name/records/:id", delete)
 }
 
-data RecordView is Json { id: Text, values: Map<Text, RawJson> }
+pub data RecordView { id: Text, values: Map<Text, RawJson> }
+pub RecordView is Json
 
-fn RecordView.of(state: State, record: RecordId) -> RecordView {
+pub fn RecordView.of(state: State, record: RecordId) -> RecordView {
   values = Map.of(state.fields_of(record.type_name), ((field, _)) => {
     (field.name, value_json.write(state.value(record, field.name)))
   })

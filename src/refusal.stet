@@ -14,11 +14,13 @@ pub table Reason | status: u16 {
   loop           | 409
   computed       | 400
   bad_value      | 400
+  bad_request    | 400
 }
 
 pub data Refusal {
   reason: Reason,
   message: Text,
+  field: Text? = none,       // the parameter of a search that's at fault
   position: Int? = none,     // the character of a bad formula that's at fault, counting from 1
   loop: List<Text>? = none,  // each field reads the next, and the last is the first again
 }

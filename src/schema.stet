@@ -96,7 +96,7 @@ pub fn define_formula(edit state: State, id: FieldId, kind: Kind, source: Source
   recalculate(edit state, proof_only(old state), [], due: Map.of_pairs([(id, ids)]))
 }
 
-fn bad_formula(source: Str, offset: Size, message: Str) -> Refusal {
+pub fn bad_formula(source: Str, offset: Size, message: Str) -> Refusal {
   Refusal { reason: :bad_formula, message, position: source.first_bytes(offset).char_count() + 1 }
 }
 
