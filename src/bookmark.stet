@@ -3,10 +3,10 @@
 import bytes
 import codec
 import sha256
-import ./ranking { Position }
+import ./ranking { Direction, Position }
 
-// What a bookmark is good for.
-pub data Scope { type_name: Text }
+// What a bookmark is good for. `sort` is the formula as it was written.
+pub data Scope { type_name: Text, sort: Text?, direction: Direction }
 Scope is bytes.Bytes { is_saved = false }
 
 const checksum_size = 8

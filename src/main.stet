@@ -47,6 +47,8 @@ fn main() {
   http_config = http.Config {
     staff_role: Role.administrator.rank,
     logged_params: ["type_name", "field", "id"],
+    // A search's three longest formulas and its longest `from` can take 32 KB by themselves.
+    max_header_bytes: 64 << 10,
   }
 
   // Check the settings first, since opening the data may upgrade it, and that can't be undone.

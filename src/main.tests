@@ -511,6 +511,10 @@ test "a search that's refused names the parameter, even if there are no records"
       ("where=", "bad_formula in where at 1"),
       ("where=paid{" ".repeat(1_997)}", "bad_formula in where at 1"),
       ("where=paid&where=paid", "bad_request in where"),
+      ("sort=paid", "bad_formula in sort at 1"),
+      ("sort=customer", "bad_formula in sort at 1"),
+      ("descending=1", "bad_request in descending"),
+      ("descending", "bad_request in descending"),
       ("wher=paid", "bad_request in wher"),
       ("filter=paid", "bad_request in filter"),
       ("paid", "bad_request in paid"),
@@ -535,6 +539,86 @@ test "a search's page of large records ends where a list's does" {
     first = search(owner, "customer", "")
     expect ids_in(first) == ids[..4] and ids_in(owner.get("/types/customer/records")) == ids[..4]
     expect ids_in(search(owner, "customer", "from={first.text_at("next")}")) == ids[4..]
+  })
+}
+
+fn sort_values(page: Reply) -> Text {
+  List.filled_by(ids_in(page).size, i => page.json_at("items.{i}.sort_value")).join(" ")
+}
+
+test "a search sorts either way, with blanks and then errors last, and ties by id" {
+  with_server(() => {
+    shop = five_orders()
+    orders: List<(Text, Text)> = [
+      ("sort=total / guests", "E A D C B"),
+      ("sort=total / guests&descending=true", "D A E C B"),
+      ("sort=placed&descending=false", "B E A D C"),
+      ("sort=placed&descending=true", "D A E B C"),
+      ("descending=true", "E D C B A"),
+    ]
+
+    for (query, names) in orders { expect shop.names_in(shop.search("order", query)) == names }
+    expect sort_values(shop.search("order", "sort=total / guests"))
+      == `"0" "0.15" "25" null {"error":"division_by_zero"}`
+
+    spending = "sum(order.customer where year(placed) = 2027, total)"
+    best = shop.search("customer", "sort={spending}&descending=true")
+    expect shop.names_in(best) == "Ann Bob" and sort_values(best) == `"100.3" "0"`
+  })
+}
+
+test "a search goes on from where it ended, after that record is deleted and the service restarts" {
+  with_server(() => {
+    (shop, query) = (five_orders(), "sort=total&limit=2")
+    first = shop.search("order", query)
+    expect shop.names_in(first) == "E A"
+    for (type_name, name) in [("line", "0.1"), ("line", "0.2"), ("order", "A")] {
+      expect shop.owner.delete("/types/{type_name}/records/{shop.ids[name]}").status() == 200
+    }
+
+    kill()
+    start([])
+    second = shop.search("order", "{query}&from={first.text_at("next")}")
+    expect shop.names_in(second) == "C B" and second.int_at("count") == 4
+    last = shop.search("order", "{query}&from={second.text_at("next")}")
+    expect shop.names_in(last) == "D" and last.json_at("next") == "null"
+  })
+}
+
+test "a search refuses a `from` of another type, sort, direction or kind" {
+  with_server(() => {
+    shop = five_orders()
+    next = shop.search("order", "sort=total&limit=2").text_at("next")
+    for other in ["sort=placed", "sort=guests", "sort=total&descending=true", "limit=2"] {
+      expect fault_in(shop.search("order", "{other}&from={next}")) == "bad_request in from"
+    }
+
+    of_lines = shop.search("line", "limit=2").text_at("next")
+    expect fault_in(shop.search("order", "from={of_lines}")) == "bad_request in from"
+
+    of_numbers = shop.search("order", "sort=guests&limit=2").text_at("next")
+    expect shop.owner.delete("/types/order/fields/guests").status() == 204
+    define(shop.owner, "order", "guests", `{"kind":"text"}`)
+    expect fault_in(shop.search("order", "sort=guests&from={of_numbers}")) == "bad_request in from"
+  })
+}
+
+// Pads a formula to 2,000 bytes, with tabs, which take three bytes each in a URL.
+fn longest(formula: Str) -> Text { formula.pad_end(2_000, '\t') }
+
+test "a search with the longest formulas pages through the longest texts" {
+  with_server(() => {
+    (owner, stem) = (open_shop(), each("x", `\u0001`).repeat(9_999))
+    ids = ["c", "a", "b"].map(last => add(owner, "customer", "'name':'{stem}{last}'"))
+    query = "where={longest("true")}&sort={longest("name")}&limit=1"
+    var page = search(owner, "customer", query)
+    expect ids_in(page) == [ids[1]]
+    for id in [ids[2], ids[0]] {
+      page = search(owner, "customer", "{query}&from={page.text_at("next")}")
+      expect ids_in(page) == [id]
+    }
+
+    expect page.json_at("next") == "null"
   })
 }
 
@@ -577,7 +661,8 @@ fn set_up_team(name: Str) -> Customer {
   child = add(editor, type_name, "'size':2")
   _ = editor.patch("/types/{type_name}/records/{child}", values("'parent':'{parent}'"))
   _ = viewer.get("/types/{type_name}/records/{parent}/explain/share")
-  _ = viewer.get("/types/{type_name}/search?where=share%3E0")
+  query = "where=size > 0&sort=share&descending=true&limit=1"
+  _ = search(viewer, type_name, "{query}&from={search(viewer, type_name, query).text_at("next")}")
 
   schema_writes = "POST PUT DELETE /types/* except /types/:type_name/records/*"
   Customer {

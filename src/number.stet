@@ -1,7 +1,7 @@
 // Decimal numbers with up to 18 digits before the point and 12 after it. A result that's too large
 // is a failure, and only products and quotients are ever rounded.
+import bytes { Bytes }
 import decimal
-import server/store
 import ./problem { Problem }
 
 const places = 12
@@ -10,7 +10,7 @@ const limit: i128 = 1_000_000_000_000_000_000 * one
 
 // `units` counts trillionths.
 pub data Number { units: i128 } where -limit < units < limit
-pub Number is Ordered, store.Row
+pub Number is Ordered, Bytes
 
 fn of_units(units: i128) -> Number {
   if not -limit < units < limit { fail Problem.number_too_large }

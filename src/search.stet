@@ -2,13 +2,13 @@
 // through the records again.
 import ./evaluation { evaluate }
 import ./names { RecordId }
-import ./ranking { Position }
+import ./ranking { Direction, Position }
 import ./state { State }
 import ./syntax { Expr }
 import ./value { Value }
 
 // Its formulas have passed the type checker.
-pub data Search { type_name: Text, filter: Expr? = none }
+pub data Search { type_name: Text, filter: Expr?, sort: Expr?, direction: Direction }
 
 // `first` has the matches that were asked for. The rest is about the whole search.
 pub data Found { first: List<Position>, count: Int, undecided: Int }
@@ -21,8 +21,9 @@ pub fn Search.run(self, state: State, from: Position?, wanted: Size) -> Found {
     if verdict is :error(_) { found.undecided += 1 }
     if not verdict.is_true() { continue }
     found.count += 1
-    if from is some(last) and record.id <= last.id { continue }
-    if found.first.size < wanted { found.first.push(Position { id: record.id }) }
+    position = @position(state, record)
+    if from is some(last) and not @direction.puts_before(last, position) { continue }
+    @direction.offer(edit found.first, position, wanted)
   }
 
   found
@@ -36,4 +37,10 @@ fn Search.candidates(self, state: State) -> List<RecordId> {
 
 fn Search.verdict(self, state: State, record: RecordId) -> Value {
   if @filter is some(filter) { evaluate(state, record, filter) } else { :boolean(true) }
+}
+
+// With no `sort`, all records tie.
+fn Search.position(self, state: State, record: RecordId) -> Position {
+  sort_value: Value = if @sort is some(sort) { evaluate(state, record, sort) } else { :blank }
+  Position { sort_value, id: record.id }
 }

@@ -1,13 +1,13 @@
 // The route by which viewers find, sort and total records.
 import bytes
 import format
-import json { Json }
+import json { Json, RawJson }
 import url
 import server/http { Request, Response, SignedIn }
 import server/verbs { Verbs }
 import ./bookmark { Scope }
 import ./paging { Page, PageSize, max_page_bytes }
-import ./ranking { Position }
+import ./ranking { Direction, Position }
 import ./record_routes { RecordView }
 import ./refusal { Refusal, answer }
 import ./schema
@@ -16,12 +16,19 @@ import ./names { RecordId }
 import ./state { database, State }
 import ./syntax { Expr, Source }
 import ./typing { Mismatch }
+import ./value_json
 
 pub fn add_routes(edit router: http.Router<Text>) {
   router.read("GET /types/:type_name/search", find)
 }
 
-data Asked { filter: Text? = none, limit: PageSize = paging.usual_size, from: Text = "" }
+data Asked {
+  filter: Text? = none,
+  sort: Text? = none,
+  descending: Text = "false",
+  limit: PageSize = paging.usual_size,
+  from: Text = "",
+}
 
 Asked is http.Query {
   filter as "where"
@@ -35,7 +42,7 @@ fn bad_parameter(name: Str, problem: Str) -> Refusal {
 // The library ignores a parameter that Asked lacks, so a misspelled `where` would match everything.
 fn check_names(request: Request) {
   for sent in url.parse_query(request.target().cut('?').1 else "") {
-    if sent.name[..] is not "where" | "limit" | "from" {
+    if sent.name[..] is not "where" | "sort" | "descending" | "limit" | "from" {
       fail bad_parameter(sent.name, "a search has no such parameter")
     }
   }
@@ -45,6 +52,12 @@ fn Asked.read_search(self, state: State, type_name: Str) -> Search {
   Search {
     type_name,
     filter: read_formula("where", @filter, expr => typing.check(state, type_name, expr, :boolean)),
+    sort: read_formula("sort", @sort, expr => typing.check_ordered(state, type_name, expr)),
+    direction: match @descending {
+      "false" => :ascending
+      "true" => :descending
+      else => fail bad_parameter("descending", "it must be true or false")
+    },
   }
 }
 
@@ -63,21 +76,38 @@ fn bad_formula(name: Str, source: Str, offset: Size, message: Str) -> Refusal {
   Refusal { ..schema.bad_formula(source, offset, message), field: name }
 }
 
-fn Asked.read_from(self, scope: Scope) -> Position? {
+fn Asked.read_from(self, state: State, scope: Scope, sort: Expr?) -> Position? {
   if @from.is_empty() { return none }
-  bookmark.read(scope, @from)
-    else fail bad_parameter("from", "it isn't the `next` of a search of this type")
+  position = bookmark.read(scope, @from)
+    else fail bad_parameter("from", "it isn't a `next` for this type, sort and direction")
+  expr = sort else return position
+  kind = typing.kind_of(state, scope.type_name, expr) catch _ { panic("the sort has been checked") }
+  if not position.sort_value.fits(kind) {
+    fail bad_parameter("from", "it's from before the sort was {kind}")
+  }
+
+  position
+}
+
+data Item is Json { record: format.Flat<RecordView>, sort_value: RawJson? }
+
+fn Item.of(state: State, scope: Scope, position: Position) -> Item {
+  record = RecordId { type_name: scope.type_name, id: position.id }
+  Item {
+    record: format.Flat(RecordView.of(state, record)),
+    sort_value: scope.sort.map(_ => value_json.write(position.sort_value)),
+  }
 }
 
 // There's another page if any of `positions` is left over.
-fn page_of(state: State, scope: Scope, positions: [Position], limit: PageSize) -> Page<RecordView> {
-  var items = List<RecordView>(), size = 0
+fn page_of(state: State, scope: Scope, positions: [Position], limit: PageSize) -> Page<Item> {
+  var items = List<Item>(), size = 0
   for at, position in positions {
     if at == limit or size >= max_page_bytes {
       return Page { items, next: bookmark.write(scope, positions[at - 1]) }
     }
 
-    item = RecordView.of(state, RecordId { type_name: scope.type_name, id: position.id })
+    item = Item.of(state, scope, position)
     size += bytes.memory_size(item) else panic("an item is only texts, which can be measured")
     items.push(item)
   }
@@ -85,14 +115,15 @@ fn page_of(state: State, scope: Scope, positions: [Position], limit: PageSize) -
   Page { items, next: none }
 }
 
-data FoundView is Json { page: format.Flat<Page<RecordView>>, count: Int, undecided: Int }
+data FoundView is Json { page: format.Flat<Page<Item>>, count: Int, undecided: Int }
 
 fn find(_: SignedIn<Text>, request: Request, type_name: Str, asked: Asked) -> Response {
   database.read(request, state => answer(() => {
     check_names(request)
     schema.check_type_exists(state, type_name)
-    (wanted, scope) = (asked.read_search(state, type_name), Scope { type_name })
-    found = wanted.run(state, asked.read_from(scope), asked.limit + 1)
+    wanted = asked.read_search(state, type_name)
+    scope = Scope { type_name, sort: asked.sort, direction: wanted.direction }
+    found = wanted.run(state, asked.read_from(state, scope, wanted.sort), asked.limit + 1)
     http.json_of(200, FoundView {
       page: format.Flat(page_of(state, scope, found.first, asked.limit)),
       count: found.count,

@@ -17,6 +17,14 @@ pub fn check(state: State, type_name: Str, expr: Expr, wanted: Kind) {
   }
 }
 
+// Fails unless `expr` gives values that `<` can compare.
+pub fn check_ordered(state: State, type_name: Str, expr: Expr) {
+  found = kind_of(state, type_name, expr)
+  if not is_ordered(found) {
+    fail mismatch(expr, "this is {found}, where a number, text or a date is needed")
+  }
+}
+
 pub fn kind_of(state: State, type_name: Str, expr: Expr) -> Kind {
   match expr.form {
     :literal(:number(_)) => :number
