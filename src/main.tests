@@ -515,6 +515,14 @@ test "a search that's refused names the parameter, even if there are no records"
       ("sort=customer", "bad_formula in sort at 1"),
       ("descending=1", "bad_request in descending"),
       ("descending", "bad_request in descending"),
+      ("linked=total:1", "bad_request in linked"),
+      ("linked=customer", "bad_request in linked"),
+      ("linked=customer:", "bad_request in linked"),
+      ("linked=customer.:1", "bad_request in linked"),
+      ("linked=customer.name:1", "bad_request in linked"),
+      ("linked={"x".repeat(50_000)}:1", "bad_request in linked"),
+      ("linked=:1", "bad_request in linked"),
+      ("linked=", "bad_request in linked"),
       ("wher=paid", "bad_request in wher"),
       ("filter=paid", "bad_request in filter"),
       ("paid", "bad_request in paid"),
@@ -622,6 +630,30 @@ test "a search with the longest formulas pages through the longest texts" {
   })
 }
 
+test "a search keeps the records that a link, or a path of links, leads from" {
+  with_server(() => {
+    shop = five_orders()
+    expect shop.names_in(shop.search("line", "linked=order:{shop.ids["A"]}")) == "0.1 0.2"
+    of_ann = "linked=order.customer:{shop.ids["Ann"]}"
+    expect shop.names_in(shop.search("line", of_ann)) == "0.1 0.2 9 60 40"
+    shop.move_line("60", to: "B")
+    shop.move_line("0.1", to: "D")
+    expect shop.names_in(shop.search("line", of_ann)) == "0.1 0.2 9 40"
+
+    for id in [shop.ids["E"], shop.ids["Ann"], "{shop.ids["A"]}:", "\0", "x".repeat(50_000)] {
+      expect shop.search("line", "linked=order:{id}").int_at("count") == 0
+    }
+
+    expect fault_in(shop.search("order", "linked=guests:{shop.ids["A"]}"))
+      == "bad_request in linked"
+  })
+}
+
+fn Orders.move_line(self, amount: Str, to: Str) {
+  line = "/types/line/records/{@ids[amount]}"
+  expect @owner.patch(line, values("'order':'{@ids[to]}'")).status() == 200
+}
+
 // Returns an administrator who was removed while they were signed in.
 fn removed_member(name: Str) -> TestClient {
   id = add_member(name, :administrator)
@@ -661,8 +693,8 @@ fn set_up_team(name: Str) -> Customer {
   child = add(editor, type_name, "'size':2")
   _ = editor.patch("/types/{type_name}/records/{child}", values("'parent':'{parent}'"))
   _ = viewer.get("/types/{type_name}/records/{parent}/explain/share")
-  query = "where=size > 0&sort=share&descending=true&limit=1"
-  _ = search(viewer, type_name, "{query}&from={search(viewer, type_name, query).text_at("next")}")
+  _ = search(viewer, type_name, "from={search(viewer, type_name, "limit=1").text_at("next")}")
+  _ = search(viewer, type_name, "linked=parent:{parent}&where=size > 0&sort=share&descending=true")
 
   schema_writes = "POST PUT DELETE /types/* except /types/:type_name/records/*"
   Customer {

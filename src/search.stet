@@ -1,14 +1,23 @@
 // Finds the records of a type that match a search. Nothing is kept between pages, so each one goes
 // through the records again.
 import ./evaluation { evaluate }
-import ./names { RecordId }
+import ./names { FieldId, RecordId }
 import ./ranking { Direction, Position }
 import ./state { State }
 import ./syntax { Expr }
 import ./value { Value }
 
+// Keeps the records from which these links, one after another, lead to the record with that id.
+pub data Linked { links: List<FieldId>, id: Text } where links.size >= 1
+
 // Its formulas have passed the type checker.
-pub data Search { type_name: Text, filter: Expr?, sort: Expr?, direction: Direction }
+pub data Search {
+  type_name: Text,
+  linked: Linked?,
+  filter: Expr?,
+  sort: Expr?,
+  direction: Direction,
+}
 
 // `first` has the matches that were asked for. The rest is about the whole search.
 pub data Found { first: List<Position>, count: Int, undecided: Int }
@@ -31,8 +40,21 @@ pub fn Search.run(self, state: State, from: Position?, wanted: Size) -> Found {
 
 // Returns the records that the filter is tried on, in the order of their ids.
 fn Search.candidates(self, state: State) -> List<RecordId> {
+  if @linked is some(linked) { return linked.records(state) }
   keys = state.records.all().under(@type_name).keys()
   keys.map(key => RecordId { type_name: @type_name, id: key.1 })
+}
+
+// Walks the links backward by their index, so it never meets a record that links elsewhere.
+fn Linked.records(self, state: State) -> List<RecordId> {
+  last = @links.size - 1
+  var reached = state.children(@id, @links[last])
+  for link in reverse @links[..last] {
+    reached = reached.flat_map(parent => state.children(parent.id, link))
+  }
+
+  reached.sort_with((a, b) => a.id < b.id)
+  reached
 }
 
 fn Search.verdict(self, state: State, record: RecordId) -> Value {

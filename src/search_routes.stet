@@ -11,8 +11,8 @@ import ./ranking { Direction, Position }
 import ./record_routes { RecordView }
 import ./refusal { Refusal, answer }
 import ./schema
-import ./search { Search }
-import ./names { RecordId }
+import ./search { Linked, Search }
+import ./names { FieldId, RecordId }
 import ./state { database, State }
 import ./syntax { Expr, Source }
 import ./typing { Mismatch }
@@ -23,6 +23,7 @@ pub fn add_routes(edit router: http.Router<Text>) {
 }
 
 data Asked {
+  linked: Text? = none,
   filter: Text? = none,
   sort: Text? = none,
   descending: Text = "false",
@@ -42,7 +43,7 @@ fn bad_parameter(name: Str, problem: Str) -> Refusal {
 // The library ignores a parameter that Asked lacks, so a misspelled `where` would match everything.
 fn check_names(request: Request) {
   for sent in url.parse_query(request.target().cut('?').1 else "") {
-    if sent.name[..] is not "where" | "sort" | "descending" | "limit" | "from" {
+    if sent.name[..] is not "linked" | "where" | "sort" | "descending" | "limit" | "from" {
       fail bad_parameter(sent.name, "a search has no such parameter")
     }
   }
@@ -51,6 +52,7 @@ fn check_names(request: Request) {
 fn Asked.read_search(self, state: State, type_name: Str) -> Search {
   Search {
     type_name,
+    linked: @linked.map(sent => read_linked(state, type_name, sent)),
     filter: read_formula("where", @filter, expr => typing.check(state, type_name, expr, :boolean)),
     sort: read_formula("sort", @sort, expr => typing.check_ordered(state, type_name, expr)),
     direction: match @descending {
@@ -59,6 +61,25 @@ fn Asked.read_search(self, state: State, type_name: Str) -> Search {
       else => fail bad_parameter("descending", "it must be true or false")
     },
   }
+}
+
+fn read_linked(state: State, type_name: Str, sent: Str) -> Linked {
+  (path, after_colon) = sent.cut(':')
+  id = after_colon else ""
+  if id.is_empty() {
+    fail bad_parameter("linked", "it must be a link, a colon and a record's id")
+  }
+
+  var links = List<FieldId>(), reached: Text = type_name
+  for name in path.split('.') {
+    link = FieldId { type_name: reached, name }
+    some(:link(target)) =
+      state.fields.get(link.key())?.kind else fail bad_parameter("linked", "{link} isn't a link")
+    links.push(link)
+    reached = target
+  }
+
+  Linked { links, id }
 }
 
 fn read_formula(name: Str, sent: Text?, check: fn(Expr) fails Mismatch) -> Expr? {
