@@ -523,6 +523,8 @@ test "a search that's refused names the parameter, even if there are no records"
       ("linked={"x".repeat(50_000)}:1", "bad_request in linked"),
       ("linked=:1", "bad_request in linked"),
       ("linked=", "bad_request in linked"),
+      ("sum=total +", "bad_formula in sum at 8"),
+      ("sum=placed", "bad_formula in sum at 1"),
       ("wher=paid", "bad_request in wher"),
       ("filter=paid", "bad_request in filter"),
       ("paid", "bad_request in paid"),
@@ -618,7 +620,7 @@ test "a search with the longest formulas pages through the longest texts" {
   with_server(() => {
     (owner, stem) = (open_shop(), each("x", `\u0001`).repeat(9_999))
     ids = ["c", "a", "b"].map(last => add(owner, "customer", "'name':'{stem}{last}'"))
-    query = "where={longest("true")}&sort={longest("name")}&limit=1"
+    query = "where={longest("true")}&sort={longest("name")}&sum={longest("1")}&limit=1"
     var page = search(owner, "customer", query)
     expect ids_in(page) == [ids[1]]
     for id in [ids[2], ids[0]] {
@@ -652,6 +654,68 @@ test "a search keeps the records that a link, or a path of links, leads from" {
 fn Orders.move_line(self, amount: Str, to: Str) {
   line = "/types/line/records/{@ids[amount]}"
   expect @owner.patch(line, values("'order':'{@ids[to]}'")).status() == 200
+}
+
+fn totals_in(page: Reply) -> (Int, Int, Text) {
+  (page.int_at("count"), page.int_at("undecided"), page.json_at("sum"))
+}
+
+test "a search's sum is exact, and follows a line that moves" {
+  with_server(() => {
+    shop = five_orders()
+    of_a = shop.search("line", "linked=order:{shop.ids["A"]}&sum=amount")
+    expect totals_in(of_a) == (2, 0, `"0.3"`) and of_a.json_at("next") == "null"
+    of_ann = "linked=order.customer:{shop.ids["Ann"]}&sum=amount"
+    expect totals_in(shop.search("line", of_ann)) == (5, 0, `"109.3"`)
+    shop.move_line("60", to: "B")
+    expect totals_in(shop.search("line", of_ann)) == (4, 0, `"49.3"`)
+    expect shop.search("line", "linked=order:{shop.ids["E"]}&sum=amount").body
+      == `{"items":[],"next":null,"count":0,"undecided":0,"sum":"0"}`
+  })
+}
+
+test "a search's count and sum cover all of its pages" {
+  with_server(() => {
+    (shop, query) = (five_orders(), "where=not paid&sort=total&descending=true&sum=total&limit=2")
+    first = shop.search("order", query)
+    last = shop.search("order", "{query}&from={first.text_at("next")}")
+    expect shop.names_in(first) == "B C" and sort_values(first) == `"100" "9"`
+    expect shop.names_in(last) == "E" and last.json_at("next") == "null"
+    for page in [first, last] { expect totals_in(page) == (3, 0, `"109"`) }
+  })
+}
+
+test "a search's sum is an error just if a rollup's would be" {
+  with_server(() => {
+    (shop, query) = (five_orders(), "where=total / guests > 1&sum=total")
+    expect totals_in(shop.search("order", query)) == (1, 1, `{"error":"division_by_zero"}`)
+    of_ann = shop.search("order", "{query}&linked=customer:{shop.ids["Ann"]}")
+    expect shop.names_in(of_ann) == "D" and totals_in(of_ann) == (1, 0, `"100"`)
+
+    sums: List<(Text, Text)> = [
+      ("where=paid&sum=total / guests", `"25.15"`),
+      ("sum=999999999999999999", `{"error":"number_too_large"}`),
+      // A's error is the result, since its id is lower than B's.
+      ("sum=round(1 / guests, total)&descending=true", `{"error":"not_a_whole_number"}`),
+      ("where=1 / guests > 0&sum=round(1, total)", `{"error":"not_a_whole_number"}`),
+    ]
+
+    for (asked, sum) in sums { expect shop.search("order", asked).json_at("sum") == sum }
+  })
+}
+
+test "a search shows the data at one moment, while editors move lines" {
+  with_server(() => {
+    shop = five_orders()
+    _ = simulate(only: [], () => tasks.map_index(3, i => match i {
+      0 => shop.move_line("60", to: "B")
+      1 => shop.move_line("9", to: "E")
+      else => {
+        page = shop.search("order", "where=total = sum(line.order, amount)&sum=total")
+        expect totals_in(page) == (5, 0, `"209.3"`)
+      }
+    }))
+  })
 }
 
 // Returns an administrator who was removed while they were signed in.

@@ -2,6 +2,7 @@
 // through the records again.
 import ./evaluation { evaluate }
 import ./names { FieldId, RecordId }
+import ./number { Number }
 import ./ranking { Direction, Position }
 import ./state { State }
 import ./syntax { Expr }
@@ -17,25 +18,59 @@ pub data Search {
   filter: Expr?,
   sort: Expr?,
   direction: Direction,
+  term: Expr?,  // what it sums
 }
 
 // `first` has the matches that were asked for. The rest is about the whole search.
-pub data Found { first: List<Position>, count: Int, undecided: Int }
+pub data Found { first: List<Position>, count: Int, undecided: Int, sum: Value? }
+
+// A record, and what the filter came to in it.
+data Tried { record: RecordId, verdict: Value }
 
 // Finds the first `wanted` matches that come after `from`.
 pub fn Search.run(self, state: State, from: Position?, wanted: Size) -> Found {
-  var found = Found { first: [], count: 0, undecided: 0 }
-  for record in @candidates(state) {
-    verdict = @verdict(state, record)
-    if verdict is :error(_) { found.undecided += 1 }
-    if not verdict.is_true() { continue }
-    found.count += 1
-    position = @position(state, record)
+  tried = @candidates(state).map(record => Tried { record, verdict: @verdict(state, record) })
+  Found {
+    first: @first_matches(state, tried, from, wanted),
+    count: tried.count(one => one.verdict.is_true()),
+    undecided: tried.count(one => one.verdict is :error(_)),
+    sum: @term.map(term => add_up(state, tried, term)),
+  }
+}
+
+fn Search.first_matches(
+  self,
+  state: State,
+  tried: [Tried],
+  from: Position?,
+  wanted: Size,
+) -> List<Position> {
+  var first = List<Position>()
+  for one in tried {
+    if not one.verdict.is_true() { continue }
+    position = @position(state, one.record)
     if from is some(last) and not @direction.puts_before(last, position) { continue }
-    @direction.offer(edit found.first, position, wanted)
+    @direction.offer(edit first, position, wanted)
   }
 
-  found
+  first
+}
+
+// As in a rollup, the first error is the result, whether it's the filter's or the term's.
+fn add_up(state: State, tried: [Tried], term: Expr) -> Value {
+  var amounts = List<Number>()
+  for one in tried {
+    if one.verdict is :error(_) { return one.verdict }
+    if not one.verdict.is_true() { continue }
+    match evaluate(state, one.record, term) {
+      :number(amount) => amounts.push(amount)
+      :blank => {}
+      :error(problem) => return :error(problem)
+      else => panic("a checked formula only sums numbers")
+    }
+  }
+
+  Value.number(number.sum(amounts)) catch problem { :error(problem) }
 }
 
 // Returns the records that the filter is tried on, in the order of their ids.

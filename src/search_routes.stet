@@ -27,6 +27,7 @@ data Asked {
   filter: Text? = none,
   sort: Text? = none,
   descending: Text = "false",
+  sum: Text? = none,
   limit: PageSize = paging.usual_size,
   from: Text = "",
 }
@@ -43,7 +44,7 @@ fn bad_parameter(name: Str, problem: Str) -> Refusal {
 // The library ignores a parameter that Asked lacks, so a misspelled `where` would match everything.
 fn check_names(request: Request) {
   for sent in url.parse_query(request.target().cut('?').1 else "") {
-    if sent.name[..] is not "linked" | "where" | "sort" | "descending" | "limit" | "from" {
+    if sent.name[..] is not "linked" | "where" | "sort" | "descending" | "sum" | "limit" | "from" {
       fail bad_parameter(sent.name, "a search has no such parameter")
     }
   }
@@ -60,6 +61,7 @@ fn Asked.read_search(self, state: State, type_name: Str) -> Search {
       "true" => :descending
       else => fail bad_parameter("descending", "it must be true or false")
     },
+    term: read_formula("sum", @sum, expr => typing.check(state, type_name, expr, :number)),
   }
 }
 
@@ -136,7 +138,7 @@ fn page_of(state: State, scope: Scope, positions: [Position], limit: PageSize) -
   Page { items, next: none }
 }
 
-data FoundView is Json { page: format.Flat<Page<Item>>, count: Int, undecided: Int }
+data FoundView is Json { page: format.Flat<Page<Item>>, count: Int, undecided: Int, sum: RawJson? }
 
 fn find(_: SignedIn<Text>, request: Request, type_name: Str, asked: Asked) -> Response {
   database.read(request, state => answer(() => {
@@ -149,6 +151,7 @@ fn find(_: SignedIn<Text>, request: Request, type_name: Str, asked: Asked) -> Re
       page: format.Flat(page_of(state, scope, found.first, asked.limit)),
       count: found.count,
       undecided: found.undecided,
+      sum: found.sum.map(value_json.write),
     })
   }))
 }
