@@ -90,7 +90,7 @@ pub fn Sheet.children(self, record: Str, child_type: Str, link: Str) -> List<Tex
   @of_type(child_type).filter(child => @at(child, link) == :link(record))
 }
 
-fn Sheet.work_out(self, record: Str, term: Term) -> Datum {
+pub fn Sheet.work_out(self, record: Str, term: Term) -> Datum {
   match term {
     :constant(datum) => datum
     :field(name) => @at(record, name)

@@ -205,7 +205,7 @@ fn Datum.or_false(self) -> Datum {
 }
 
 // Returns -1, 0 or 1, or none if either is blank.
-fn compare(left: Datum, right: Datum) -> Int? {
+pub fn compare(left: Datum, right: Datum) -> Int? {
   is_less = match (left, right) {
     (:number(a), :number(b)) => a < b
     (:text(a), :text(b)) => a.char_list() < b.char_list()

@@ -58,7 +58,7 @@ pub fn Pair.step(edit self, edit rng: Rng) -> Taken? {
 }
 
 // Creates or edits a record, setting one field or several at once.
-fn Pair.save(edit self, edit rng: Rng, name: Str) -> Outcome? {
+pub fn Pair.save(edit self, edit rng: Rng, name: Str) -> Outcome? {
   odds = if @model.entered.records.has(name) { pick(edit rng, [2, 6]) } else { 2 }
   @model.entered.records.add(name)
   var values = Map<Text, Value>(), has_targets = true
@@ -79,7 +79,7 @@ fn Pair.save(edit self, edit rng: Rng, name: Str) -> Outcome? {
   none
 }
 
-fn Pair.delete(edit self, name: Str) -> Outcome? {
+pub fn Pair.delete(edit self, name: Str) -> Outcome? {
   if not @model.entered.records.has(name) { return none }
   if @model.entered.values.any(((other, _), datum) => other != name and datum == :link(name)) {
     expect records.delete(edit @state, record(name)) fails Refusal { reason: :in_use, .. }
