@@ -1,6 +1,6 @@
 # Formula and rollup fields
 
-An HTTP service for linked records whose totals look after themselves. Administrators define record types and formulas, editors change plain values and are told all that changed as a result, and viewers can ask how any value was reached.
+An HTTP service for linked records whose totals look after themselves. Administrators define record types and formulas, editors change plain values and are told all that changed as a result, and viewers can search the records and ask how any value was reached.
 
 ## Running it
 
@@ -24,6 +24,7 @@ api PUT /types/line/fields/share '{"kind":"number","formula":"price / order.tota
 order=$(api POST /types/order/records '{"values":{}}' | get id)
 api POST /types/line/records '{"values":{"order":"'$order'","price":"19.99"}}'  # lists what changed
 api GET /types/order/records/$order/explain/total
+api GET "/types/line/search?linked=order:$order&sum=price"
 
 # This is refused, with "loop":["order.total","line.share","order.total"].
 api PUT /types/order/fields/total '{"kind":"number","formula":"sum(line.order, share)"}'
@@ -38,6 +39,7 @@ The roles are viewer, editor and administrator, and each may do all that the ear
 | `POST /logout`, `POST /password` | viewer | The second takes `old_password` and `password` |
 | `GET /types`, `GET /types/TYPE` | viewer | Types and their fields |
 | `GET /types/TYPE/records`, `GET /types/TYPE/records/ID` | viewer | Records, with plain and computed `values` |
+| `GET /types/TYPE/search` | viewer | Finds, sorts and totals records. See Searching |
 | `GET /types/TYPE/records/ID/explain/FIELD` | viewer | How the value was reached |
 | `POST /types/TYPE/records`, `PATCH /types/TYPE/records/ID` | editor | Takes `values`. Fields that are left out stay as they are, and null clears one |
 | `DELETE /types/TYPE/records/ID` | editor | Refused while another record links to it |
@@ -51,7 +53,7 @@ The roles are viewer, editor and administrator, and each may do all that the ear
 - **An edit** returns its record's `id`, the `changes` (each with `type`, `id`, `field`, `was` and `now`), and how many values were `recomputed`.
 - **An explanation** has `values`: the one you asked about, and then each one behind it. A computed one has its `formula` and `steps`, and a plain one says who `entered` it. After about 2,000 items or 1 MB of text it stops, with `is_complete` false. Then ask about a value that's missing, or pass a value's `next_step` as `?from_step=`.
 - **A list** has `items` and `next`, and takes `?limit=` and `?from=NEXT`.
-- **A refusal** has an `error` and a `message`. A bad formula also has a `position`, and a loop has `loop`.
+- **A refusal** has an `error` and a `message`. A bad formula also has a `position`, and a loop has `loop`. A search names its bad parameter in `field`.
 - A write that repeats an `Idempotency-Key` header isn't done twice.
 
 ## Formulas
@@ -68,6 +70,33 @@ The roles are viewer, editor and administrator, and each may do all that the ear
 Nothing converts by itself, so write `'Total: ' & text(total)`. NOTES.md says how blanks and errors spread.
 
 **A blank isn't zero.** If an order's total is `sum(line.order, price) - discount`, it's blank while the discount is, and that order drops out of any sum of totals unnoticed. Write `sum(line.order, price) - coalesce(discount, 0)`.
+
+## Searching
+This finds an order's ten dearest lines among those that cost over 5, and totals all of those:
+
+```sh
+curl -sG 127.0.0.1:8080/types/line/search -H "Authorization: Bearer $token" -d linked=order:$order \
+  --data-urlencode 'where=price > 5' -d sort=price -d descending=true -d sum=price -d limit=10
+```
+```json
+{"items":[{"id":"…","values":{"order":"…","price":"19.99","share":"1"},"sort_value":"19.99"}],
+ "next":null,"count":1,"undecided":0,"sum":"19.99"}
+```
+
+| Parameter | All are optional |
+|-|-|
+| `linked=PATH:ID` | Keeps the records whose link, or path of links such as `order.customer`, leads to that record. An id that no record has matches nothing |
+| `where` | A boolean formula, tried on those. They match if it's true. If it's an error they don't, and are counted in `undecided` |
+| `sort` | A number, text or date formula, which gives each item its `sort_value`. Values go as `<` orders them, then come blanks, and then errors. Ties go by id. Blanks tie, errors tie, and with no `sort` all records tie |
+| `descending` | `true` reverses the values and the ties. Blanks and errors stay last |
+| `sum` | A number formula. The reply's `sum` is what a rollup with that `where` would give, so it's an error if any record is undecided |
+| `limit`, `from` | As in a list: a page has 50 items unless you ask for 1 to 200, and ends early at about 1 MB |
+
+Each formula is written like a field's on that type. Escape it for the URL, where a bare `+` is a space. `count` (of matches), `undecided` and `sum` cover the whole search, on every page.
+
+Each reply shows the data at one moment. A later page goes on from the place in the order where the last ended, even after an edit, a deletion or a restart. A record whose sort value changes meanwhile may come twice, or not at all. A `from` needs the same type, `sort` and direction. It holds the last sort value, so it can be 13 KB long.
+
+A bad formula gets 400 `bad_formula`, and any other bad or unknown parameter gets 400 `bad_request`.
 
 ## Sizes
 A number has up to 18 digits before the point and 12 after it. Text has up to 10,000 bytes, and a formula 2,000, with brackets about 70 deep. There may be 200 types, with 200 fields each.

@@ -11,6 +11,8 @@ data Change is Json { field: Text }
 data Edited is Json { id: Text, changes: List<Change>, recomputed: Int }
 data Record is Json { values: Map<Text, Text> }
 data Explanation is Json { is_complete: Bool }
+data Item is Json { id: Text }
+data Found is Json { items: List<Item>, next: Text?, count: Int, sum: Text }
 
 const editors = 40
 const lines = 100_000
@@ -55,6 +57,21 @@ fn add(api: web.Client, type_name: Str, take values: json.Writer) -> Text {
 fn check_total(api: web.Client, order: Str, expected: Str) {
   total = api.get_json<Record>("/types/order/records/{order}").values["total"]
   if total != expected { panic("the order's total is wrong") }
+}
+
+// Every line has the same amount, so the second page has to go on from the first by id.
+fn check_search(api: web.Client, order: Str) {
+  var from = "", ids = List<Text>()
+  for _ in 0..2 {
+    found = api.get_json<Found>(
+      "/types/line/search?linked=order:{order}&sort=amount&sum=amount&limit=200&from={from}"
+    )
+    if found.count != lines or found.sum != "21000" { panic("the search's totals are wrong") }
+    ids += found.items.map(item => item.id)
+    from = found.next else panic("the search should have more pages")
+  }
+
+  if Set.of(ids).size != 400 or not ids.is_sorted() { panic("the search's pages are wrong") }
 }
 
 // One order has 100,000 lines, all for one product, whose price then changes.
@@ -102,5 +119,6 @@ fn main() {
   _ = exec.stop(server, :kill, 0s)
   server = start()
   check_total(api, order, "21000")
+  check_search(api, order)
   if exec.stop(server, :term, 10s) is not :exited(0) { panic("the server didn't stop cleanly") }
 }
