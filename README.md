@@ -103,6 +103,16 @@ A number has up to 18 digits before the point and 12 after it. Text has up to 10
 
 An edit is saved in one change with all that follows from it, and other writes wait for it. A rollup that's affected reads all of its records again, which took 0.1 s for 100,000. An edit that changed 100,000 values took about 1 s, and one that changed 900,000 took 9 s. One that needs over 60 s, 1 GiB of memory or 256 MiB of writes is refused whole. So is one that keeps another write, or a login, waiting for 10 s. All the data is held in memory.
 
+A search saves nothing and keeps no edit waiting. Like an explanation, it's stopped at 60 s or 1 GiB. Each page goes through all the records that `linked` keeps, and no others. These times are for one page, with 100,000 lines in 20,000 orders of 1,000 customers:
+
+| Search | Time |
+|-|-|
+| One order's 5 lines or one customer's 100, by `linked`, with their sum | 2 ms |
+| All lines | 0.08 s |
+| All lines, with `where`, `sort` and `sum` | 0.2 s |
+| All lines, sorted by texts of 10,000 bytes | 1 s |
+| The ten best customers, by a rollup over all their lines | 0.1 s |
+
 ## What's proved, and what isn't
 **Proved**
 - **No value is stale.** After a write by any route, each computed value is what its formula gives from the values that are stored, which is what a full recalculation would give. That covers edits, moves, deletions and new formulas.
@@ -113,7 +123,10 @@ An edit is saved in one change with all that follows from it, and other writes w
 - A formula's `+` and `-` on numbers give the exact answer if that fits, and `number_too_large` if it doesn't. So do `sum` and `count`, over just the records that link here and pass the filter. A rollup that meets errors gives that of the lowest id.
 - A formula's `/` on two numbers gives `division_by_zero` just when the divisor is zero.
 - A formula's `*` and `/` on two numbers give an error, or a number that's as near to the exact answer as 12 places allow. A product that fits is always given. That a quotient which fits is always given, and which way a tie goes, are only tested.
-- No route lets someone below an administrator change a type or a field, or a viewer change a record or a value.
+- **A search finds just what matches, in order.** From any place in the order, it finds the next records that `linked` keeps and `where` is true of, each once, and skips none. The order is the one under Searching.
+- A search's `count`, `undecided` and `sum` are exact, and cover every record that `linked` keeps, wherever the page begins. The sum is the error of the lowest id if there's one, and is never a number if a record is undecided.
+- From one page to the next, a match that keeps its sort value is either shown or still to come, and never both. Once it's been passed, it's never to come again.
+ an administrator change a type or a field, or a viewer change a record or a value.
 
 **Where the proofs stop**
 - They start from a formula as the parser reads it. src/meaning.stet says what it then comes to, and takes each function that isn't named above, such as `round` or `add_months`, from the code. So a function that's wrong would give values that are wrong, though not stale.
@@ -128,5 +141,6 @@ An edit is saved in one change with all that follows from it, and other writes w
 - That an edit recomputes only as many values as depend on it, that a formula with no loop or mistake is accepted, and that an accepted one never meets a value of the wrong kind. Random edits, moves, deletions and formulas are compared with a separate, slow model, which also checks the values, the changes and the loops. It draws every kind of field, function and rollup, with two links from each type to each type.
 - That an explanation's steps are the model's and end in the stored value, and that it lists just the values that were read. A formula that's only a constant has no steps.
 - That an explanation stays within its size, and that its first page only works with the values that it shows. A later page also works out the steps that it skips.
+- Reading a search's parameters, cutting its page to size, its `next` and `from`, and its JSON. So that a record comes exactly once over a whole run of pages is tested: random searches are compared with the model, with edits between their pages. A search's times, and that it keeps no edit waiting, were only measured by hand.
 - The parser, the type checker, each function, and reading and writing numbers as text. Every operation is compared with the model on ordinary, extreme, blank and error values.
 - Crashes, disk faults, retries and editors who work at once, in simulation, and an order of 100,000 lines on the built server.

@@ -83,7 +83,7 @@ fn are_equal(a: Value, b: Value) -> Bool {
 }
 
 // A blank is neither less nor greater than anything.
-fn is_less(left: Value, right: Value) -> Bool {
+pub fn is_less(left: Value, right: Value) -> Bool {
   match (left, right) {
     (:blank, _) | (_, :blank) => false
     (:number(a), :number(b)) => a < b
