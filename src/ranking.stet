@@ -45,6 +45,7 @@ fn is_lower(a: Position, b: Position) -> Bool {
   a.id < b.id
 }
 
+// No two records tie, so a position divides all the others into those before it and those after.
 pub proof fn is_an_order(direction: Direction, a: Position, b: Position, c: Position) {
   claim not (direction.puts_before(a, b) and direction.puts_before(b, a))
   claim a.id == b.id or direction.puts_before(a, b) or direction.puts_before(b, a)

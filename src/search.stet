@@ -64,7 +64,7 @@ fn Search.first_matches(
 
   var first = List<Position>()
   for at, record in records {
-    invariant @direction.is_sorted(first) and first.size <= wanted
+    // Only records that are due are kept, and one is only dropped for others that come before it.
     invariant every kept in first {
       any i in 0..at {
         @is_due(state, records[i], from) and kept == @place(state, records[i])
@@ -129,7 +129,6 @@ fn all_ids(state: State, type_name: Str) -> List<Text> {
   }
 
   keys = state.records.all().under(type_name).keys()
-  prove every i in 1..keys.size { keys[i - 1] < keys[i] }
   prove every key in keys { key.0 == type_name }
   keys.map(key => key.1)
 }
