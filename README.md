@@ -99,7 +99,7 @@ Each reply shows the data at one moment. A later page goes on from the place in 
 A bad formula gets 400 `bad_formula`, and any other bad or unknown parameter gets 400 `bad_request`.
 
 ## Sizes
-A number has up to 18 digits before the point and 12 after it. Text has up to 10,000 bytes, and a formula 2,000, with brackets about 70 deep. There may be 200 types, with 200 fields each.
+A number has up to 18 digits before the point and 12 after it. Text has up to 10,000 bytes, and a formula 2,000, with brackets about 70 deep. There may be 200 types, with 200 fields each. A request's URL and headers may take 64 KB together.
 
 An edit is saved in one change with all that follows from it, and other writes wait for it. A rollup that's affected reads all of its records again, which took 0.1 s for 100,000. An edit that changed 100,000 values took about 1 s, and one that changed 900,000 took 9 s. One that needs over 60 s, 1 GiB of memory or 256 MiB of writes is refused whole. So is one that keeps another write, or a login, waiting for 10 s. All the data is held in memory.
 
