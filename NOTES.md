@@ -1,7 +1,7 @@
 # Notes
 
 ## Open questions
-None.
+- What should a deletion with `with` do if a record that it doesn't cover links to one that it does, as a shipment might to one of the order's lines? For now it's refused whole, with 409 `in_use`. Deleting the shipment or clearing its link would break rule 11, and leaving the link would break rule 4.
 
 ## Rules that must always hold
 1. No value is ever stale. Each equals what a full recalculation would give, whatever was edited, moved, deleted or redefined.
@@ -14,6 +14,8 @@ None.
 8. A search gives me every record that matches and no other, in the order that I asked for.
 9. A search's count and sum are exact, and cover all of its pages. An error is never passed off as a number.
 10. While I page through a search, a record that keeps matching and keeps its sort value comes exactly once, whatever else is edited.
+11. Only the records that I asked for are deleted, and every other record keeps what was entered in it.
+12. A deletion's `deleted` names each record that went, once, and no other.
 
 ## Other rules
 - Every member may read every record. Nobody signs up by themselves, and what a removed member entered stays.
@@ -34,6 +36,8 @@ None.
 - Of two edits to the same field, the later one wins.
 - An edit that reaches too far, by the limits in README.md, is refused whole. Nothing is recalculated in the background.
 - A retry needn't repeat a large list of changes. A repeat of a write whose reply was over 1 MiB, or over 2,000 bytes once memory is half full, gets 409 `already_done`, and not the list of changes.
+- Links among the records that are deleted together don't stop the deletion. A record that links to itself by one of the links in `with` is listed once, first.
+- A `with` has no spaces, even after a comma. A record that doesn't exist gets 404 whatever `with` names. A deletion ignores any other parameter.
 - A search's empty `from` asks for the first page, as a list's does. Any other empty parameter is refused, and so is one that's sent twice, or a `linked` with nothing after its colon.
 - A search's formula that's too long is a `bad_formula`, at position 1.
 - A `from` needs the same `sort`, letter for letter, but `linked`, `where`, `sum` and `limit` may change between pages. It's refused if its sort value is no longer of the kind that `sort` gives, as after a field is deleted and defined anew.
