@@ -126,7 +126,7 @@ A search saves nothing and keeps no edit waiting. Like an explanation, it's stop
 - **A search finds just what matches, in order.** From any place in the order, it finds the next records that `linked` keeps and `where` is true of, each once, and skips none. The order is the one under Searching.
 - A search's `count`, `undecided` and `sum` are exact, and cover every record that `linked` keeps, wherever the page begins. The sum is the error of the lowest id if there's one, and is never a number if a record is undecided.
 - From one page to the next, a match that keeps its sort value is either shown or still to come, and never both. Once it's been passed, it's never to come again.
- an administrator change a type or a field, or a viewer change a record or a value.
+- No route lets someone below an administrator change a type or a field, or a viewer change a record or a value.
 
 **Where the proofs stop**
 - They start from a formula as the parser reads it. src/meaning.stet says what it then comes to, and takes each function that isn't named above, such as `round` or `add_months`, from the code. So a function that's wrong would give values that are wrong, though not stale.
