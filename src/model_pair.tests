@@ -1,7 +1,7 @@
 // Takes the same random steps in the real State and in the model, and expects both to refuse the
 // same ones.
 import random { Rng }
-import ./model { Model, formula_fields, plain_fields, types }
+import ./model { Model, formula_fields, plain_fields, type_of, types }
 import ./model_draws { pick, random_datum, random_term }
 import ./model_functions { Sort }
 import ./names { FieldId }
@@ -49,7 +49,7 @@ pub fn Pair.step(edit self, edit rng: Rng) -> Taken? {
   var next = copy self
   taken = match rng.below(10) {
     0..=3 => Taken { outcome: try next.define(edit rng, id), redefined: "{id}" }
-    4 => Taken { outcome: try next.delete(name) }
+    4 => Taken { outcome: try next.delete(edit rng, name) }
     else => Taken { outcome: try next.save(edit rng, name) }
   }
 
@@ -79,16 +79,42 @@ pub fn Pair.save(edit self, edit rng: Rng, name: Str) -> Outcome? {
   none
 }
 
-pub fn Pair.delete(edit self, name: Str) -> Outcome? {
+// Deletes a record, either alone or along with those that link to it by some of the links.
+pub fn Pair.delete(edit self, edit rng: Rng, name: Str) -> Outcome? {
   if not @model.entered.records.has(name) { return none }
-  if @model.entered.values.any(((other, _), datum) => other != name and datum == :link(name)) {
-    expect records.delete(edit @state, record(name)) fails Refusal { reason: :in_use, .. }
+  chances = pick(edit rng, [0, 0, 2, 4])  // in 4, that each link is named
+  var links = Set<FieldId>()
+  for type_name in types {
+    for field, sort in plain_fields {
+      if sort == :link(type_of(name)) and rng.below(4) < chances {
+        links.add(FieldId { type_name, name: field })
+      }
+    }
+  }
+
+  others = @model.entered.records.keys().filter(
+    other => other != name and links.any(link => {
+      link.type_name == type_of(other) and @model.entered.at(other, link.name) == :link(name)
+    })
+  )
+
+  going: List<Text> = [name] + others.sorted()
+  is_in_use = @model.entered.values.any(((other, _), datum) => {
+    not going.has(other) and datum is :link(target) and going.has(target)
+  })
+
+  if is_in_use {
+    expect records.delete(edit @state, record(name), links) fails Refusal { reason: :in_use, .. }
     return none
   }
 
-  _ = @model.entered.records.swap_remove(name)
-  @model.entered.values.retain(((other, _), _) => other != name)
-  records.delete(edit @state, record(name))
+  @model.entered.records.retain(other => not going.has(other))
+  @model.entered.values.retain(((other, _), _) => not going.has(other))
+  deletion = records.delete(edit @state, record(name), links)
+  expect deletion.deleted == going.map(gone => record(gone))
+  expect @state.records.all().keys().map(((type_name, id)) => "{type_name} {id}")
+    == @model.entered.records.keys().sorted()
+  deletion.outcome
 }
 
 fn Pair.define(edit self, edit rng: Rng, id: FieldId) -> Outcome? {

@@ -70,13 +70,14 @@ fn note_forms(term: Term, edit seen: Set<Text>) {
 // The test above would still pass if the draws were nearly all refused, or left something out.
 test "the random steps reach every function, rollup and error, and delete records" {
   set_time_limit(120s)
-  var seen = Set<Text>(), deletions = 0
+  var seen = Set<Text>(), deletions = 0, joint_deletions = 0
   for seed in 0..40 {
     var rng = random.new(u64(seed)), pair = Pair()
     for _ in 0..steps {
       records = pair.model.entered.records.size
       taken = pair.step(edit rng) else continue
       if pair.model.entered.records.size < records { deletions += 1 }
+      if pair.model.entered.records.size < records - 1 { joint_deletions += 1 }
       if taken.redefined is some(field) { note_forms(pair.model.formulas[field], edit seen) }
       for change in taken.outcome.changes {
         if change.now is :error(problem) { seen.add(problem.name) }
@@ -90,4 +91,5 @@ test "the random steps reach every function, rollup and error, and delete record
     + ["rollup by to_a", "rollup by also_a"]
   expect wanted.filter(word => not seen.has(word)) == []
   expect deletions >= 80
+  expect joint_deletions >= 20
 }

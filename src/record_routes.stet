@@ -116,6 +116,6 @@ fn delete(editor: Editor, request: Request, type_name: Str, id: Str) -> Response
   record = RecordId { type_name, id }
   database.write(request, editor.caller, (saved, tx) => answer_edit(edit saved, state => {
     access.permit(tx, :editor)
-    http.json_of(200, Edited.of(record, records.delete(edit state, record)))
+    http.json_of(200, Edited.of(record, records.delete(edit state, record, Set()).outcome))
   }))
 }

@@ -63,23 +63,68 @@ pub fn update(
   recalculate(edit state, proof_only(before), changes)
 }
 
-pub fn delete(edit state: State, record: RecordId) -> Outcome {
+// `deleted` has the record that was asked for, and then the others by type and id.
+pub data Deletion { deleted: List<RecordId>, outcome: Outcome }
+
+// Deletes a record, along with those that link directly to it by any of `links`, which are links to
+// its type.
+pub fn delete(edit state: State, record: RecordId, links: Set<FieldId>) -> Deletion {
   claim if succeeds and is_sound(old state) { is_sound(state) }
-  claim if succeeds { lists_exactly(result.changes, old state, state) }
+  claim if succeeds { lists_exactly(result.outcome.changes, old state, state) }
   claim if succeeds { not state.has_record(record) }
   claim every place: Place {
-    place.record == record or state.is_computed(place) or state.at(place) == (old state).at(place)
+    is_asked_for(old state, record, links, place.record)
+      or state.is_computed(place)
+      or state.at(place) == (old state).at(place)
   }
 
   spec before = state
   check_exists(state, record)
-  if link_to(state, record) is some(link) {
+  deleted = with_children(state, record, links)
+  if link_from_outside(state, deleted) is some((link, target)) {
+    name: Text = if target == record { "this one" } else { "{target.type_name} {target.id}" }
     fail Refusal(
       :in_use,
-      "a record links to this one by {link}, and has to be moved or deleted first",
+      "a record links to {name} by {link}, and has to be moved or deleted first",
     )
   }
 
+  // They all go before anything is recalculated, so a total is worked out once.
+  var changes = List<Change>()
+  for gone in deleted { changes.append(erase(edit state, gone)) }
+  Deletion { deleted, outcome: recalculate(edit state, proof_only(before), changes) }
+}
+
+// Whether `other` is the record itself, or links directly to it by one of `links`.
+spec fn is_asked_for(state: State, record: RecordId, links: Set<FieldId>, other: RecordId) -> Bool {
+  other == record or any link in links { state.is_child(other, record.id, link) }
+}
+
+fn with_children(state: State, record: RecordId, links: Set<FieldId>) -> List<RecordId> {
+  var children = Set<RecordId>()
+  for link in links { children.extend(state.children(record.id, link)) }
+  _ = children.swap_remove(record)  // It may link to itself.
+  [record] + children.keys().sorted()
+}
+
+// Returns a field by which some other record links to one of these, and which one.
+fn link_from_outside(state: State, records: [RecordId]) -> (FieldId, RecordId)? {
+  inside = Set.of(records)
+  for type_name, targets in records.group_by(record => record.type_name) {
+    for link in state.links_to(type_name) {
+      for target in targets {
+        if not state.children(target.id, link).all(child => inside.has(child)) {
+          return (link, target)
+        }
+      }
+    }
+  }
+
+  none
+}
+
+// Removes a record and its values.
+fn erase(edit state: State, record: RecordId) -> List<Change> {
   var changes = List<Change>()
   fields = state.fields_of(record.type_name)
   for done, (field, _) in fields {
@@ -87,7 +132,7 @@ pub fn delete(edit state: State, record: RecordId) -> Outcome {
       state.at(Place { record, field: fields[i].0.name }) is :blank
     }
 
-    invariant lists_exactly(changes, before, state) and state.differs_only_in_values(before)
+    invariant lists_exactly(changes, old state, state) and state.differs_only_in_values(old state)
     invariant every change in changes { change.record == record and change.now is :blank }
 
     if state.set_cell(record, field.name, Cell { value: :blank }) is some(change) {
@@ -96,13 +141,7 @@ pub fn delete(edit state: State, record: RecordId) -> Outcome {
   }
 
   state.records.remove(record.key())
-  recalculate(edit state, proof_only(before), changes)
-}
-
-// Returns a field by which some other record links to this one.
-fn link_to(state: State, record: RecordId) -> FieldId? {
-  state.links_to(record.type_name)
-    .first_where(link => state.children(record.id, link).any(child => child != record))
+  changes
 }
 
 fn enter(

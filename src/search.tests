@@ -14,7 +14,7 @@ const records_per_type = 10
 fn edit_a_record(edit pair: Pair, edit rng: Rng) {
   name = "{pick(edit rng, types)} {rng.below(records_per_type)}"
   var next = copy pair
-  outcome = if rng.below(8) == 0 { next.delete(name) } else { next.save(edit rng, name) }
+  outcome = if rng.below(8) == 0 { next.delete(edit rng, name) } else { next.save(edit rng, name) }
   if outcome is not none { pair = next }
 }
 
