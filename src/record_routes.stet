@@ -1,17 +1,18 @@
 // The routes by which editors change records, and viewers read them.
+import format
 import json { Json, RawJson }
 import server/http { Request, Response, SignedIn }
 import server/saved_state { Tx }
 import server/verbs { Verbs }
 import ./access { Editor }
-import ./names { RecordId }
+import ./names { FieldId, RecordId }
 import ./paging { Page, Wanted }
 import ./recalculation { Outcome }
 import ./records
-import ./refusal { Refusal, answer, answer_edit }
+import ./refusal { Refusal, answer, answer_edit, bad_parameter }
 import ./schema
 import ./state { database, Change, Entry, State }
-import ./value { Value }
+import ./value { Kind, Value }
 import ./value_json
 
 pub fn add_routes(edit router: http.Router<Text>) {
@@ -112,10 +113,50 @@ fn update(editor: Editor, request: Request, type_name: Str, id: Str, sent: Sent)
   }))
 }
 
-fn delete(editor: Editor, request: Request, type_name: Str, id: Str) -> Response {
+data Along { links: Text? = none }
+
+Along is http.Query {
+  links as "with"
+  null_is_none = false
+}
+
+// Reads links to that type, as in "line.order,note.order".
+fn Along.read(self, state: State, type_name: Str) -> Set<FieldId> {
+  sent = @links else return Set()
+  var links = Set<FieldId>()
+  for written in sent.split(',') {
+    (child_type, some(name)) = written.cut('.')
+      else fail bad_parameter("with", "expected a type and its link, as in line.order")
+    link = FieldId { type_name: child_type, name }
+    if state.fields.get(link.key())?.kind != Kind.link(type_name) {
+      fail bad_parameter("with", "{link} isn't a link to {type_name}")
+    }
+
+    links.add(link)
+  }
+
+  links
+}
+
+data RecordIdView { type_name: Text, id: Text }
+RecordIdView is Json { type_name as "type" }
+
+fn RecordIdView.of(record: RecordId) -> RecordIdView {
+  RecordIdView { type_name: record.type_name, id: record.id }
+}
+
+// The reply to a deletion, which only has `deleted` if `with` was sent.
+data Deleted is Json { edited: format.Flat<Edited>, deleted: List<RecordIdView>? }
+
+fn delete(editor: Editor, request: Request, type_name: Str, id: Str, along: Along) -> Response {
   record = RecordId { type_name, id }
   database.write(request, editor.caller, (saved, tx) => answer_edit(edit saved, state => {
     access.permit(tx, :editor)
-    http.json_of(200, Edited.of(record, records.delete(edit state, record, Set()).outcome))
+    records.check_exists(state, record)  // A 404 comes before any fault in `with`.
+    deletion = records.delete(edit state, record, along.read(state, type_name))
+    http.json_of(200, Deleted {
+      edited: format.Flat(Edited.of(record, deletion.outcome)),
+      deleted: along.links.map(_ => deletion.deleted.map(RecordIdView.of)),
+    })
   }))
 }

@@ -20,7 +20,7 @@ pub table Reason | status: u16 {
 pub data Refusal {
   reason: Reason,
   message: Text,
-  field: Text? = none,       // the parameter of a search that's at fault
+  field: Text? = none,       // the query's parameter that's at fault
   position: Int? = none,     // the character of a bad formula that's at fault, counting from 1
   loop: List<Text>? = none,  // each field reads the next, and the last is the first again
 }
@@ -28,6 +28,10 @@ pub data Refusal {
 pub Refusal is Json { reason as "error" }
 
 pub fn Refusal.new(reason: Reason, take message: Text) -> Refusal { Refusal { reason, message } }
+
+pub fn bad_parameter(name: Str, problem: Str) -> Refusal {
+  Refusal { reason: :bad_request, message: "{name}: {problem}", field: name }
+}
 
 // Turns a refusal into its response.
 pub fn answer(handle: fn() -> Response fails Refusal) -> Response {

@@ -9,7 +9,7 @@ import ./bookmark { Scope }
 import ./paging { Page, PageSize, max_page_bytes }
 import ./ranking { Direction, Position }
 import ./record_routes { RecordView }
-import ./refusal { Refusal, answer }
+import ./refusal { Refusal, answer, bad_parameter }
 import ./schema
 import ./search { Linked, Search }
 import ./names { FieldId, RecordId }
@@ -35,10 +35,6 @@ data Asked {
 Asked is http.Query {
   filter as "where"
   null_is_none = false
-}
-
-fn bad_parameter(name: Str, problem: Str) -> Refusal {
-  Refusal { reason: :bad_request, message: "{name}: {problem}", field: name }
 }
 
 // The library ignores a parameter that Asked lacks, so a misspelled `where` would match everything.
