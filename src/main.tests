@@ -913,6 +913,48 @@ test "a link within a type is followed just one step, and may lead from the reco
   })
 }
 
+test "whatever fails, an order goes with all of its lines or none, and a repeat gets the same reply" {
+  set_time_limit(120s)
+  with_server(() => {
+    shop = open_stationer()
+    retrying = shop.editor.with_header("idempotency-key", "delete-a")
+    path = "{shop.path("A")}?with=line.order"
+    first = simulate(() => retrying.delete(path))
+    if first.end is not :status(200) and shop.missing() == "" {
+      expect shop.totals() == "18 4 2"
+    } else {
+      expect shop.missing() == "A A1 A2" and shop.totals() == "2 1 0"
+    }
+
+    second = retrying.delete(path)
+    expect shop.deleted_in(second) == "A A1 A2"
+    if first.end is :status(200) { expect second.body == first.body }
+  })
+}
+
+test "a line that's moved while an order is deleted goes just if it was in that order" {
+  set_time_limit(120s)
+  with_server(() => {
+    shop = open_stationer()
+    replies = simulate(only: [], () => tasks.map_index(3, i => match i {
+      0 => shop.delete("A", "line.order")
+      1 => shop.link("A2", "order", to: "C")
+      else => shop.link("B1", "order", to: "A")
+    }))
+
+    (gone, totals) = match (replies[1].status(), replies[2].status()) {
+      (200, 200) => ("A A1 B1", "10 0 2")
+      (200, 400) => ("A A1", "12 1 2")
+      (404, 200) => ("A A1 A2 B1", "0 0 0")
+      (404, 400) => ("A A1 A2", "2 1 0")
+      else => panic("a move comes either before the deletion or after it")
+    }
+
+    expect shop.deleted_in(replies[0]) == gone and shop.missing() == gone
+    expect shop.totals() == totals
+  })
+}
+
 // Returns an administrator who was removed while they were signed in.
 fn removed_member(name: Str) -> TestClient {
   id = add_member(name, :administrator)
