@@ -27,7 +27,6 @@ pub FieldId is Shown {
 }
 
 pub data RecordId { type_name: Text, id: Text }
-pub RecordId is Ordered
 
 pub fn RecordId.key(self) -> (Text, Text) { (@type_name, @id) }
 

@@ -104,7 +104,7 @@ fn with_children(state: State, record: RecordId, links: Set<FieldId>) -> List<Re
   var children = Set<RecordId>()
   for link in links { children.extend(state.children(record.id, link)) }
   _ = children.swap_remove(record)  // It may link to itself.
-  [record] + children.keys().sorted()
+  [record] + children.keys().sorted_by(child => (child.type_name[..], child.id[..]))
 }
 
 // Returns a field by which some other record links to one of these, and which one.
