@@ -298,9 +298,13 @@ fn guard_values(before: State, after: State, edit tx: Tx) {
     if now?.value is some(:link(target)) { after.records.has(target.key()) } else { true }
   })
 
+  // Finding the links to a type reads every field, so it isn't done again for each record.
+  var links = Map<Text, List<FieldId>>()
   targets_stay = after.records.all_changes(before.records, ((type_name, id), _, now) => {
-    now is not none
-      or after.links_to(type_name).all(link => { after.children(id, link).is_empty() })
+    if now is not none { return true }
+    links
+      .get_or_insert_by(type_name, () => after.links_to(type_name))
+      .all(link => after.children(id, link).is_empty())
   })
 
   tx.guard_rule("a link leads to a record", targets_exist and targets_stay)

@@ -88,6 +88,22 @@ test "a link leads to a record" {
   expect not is_allowed(:editor, state => state.records.remove(("order", "first")))
 }
 
+test "records of several types can go together, unless a link is left to any of them" {
+  is_linked = each(false, true)
+  var before = State {}
+  for type_name in ["line", "order"] { before.records.put((type_name, "first"), Record {}) }
+  before.records.put(("note", "first"), Record {})
+  before.fields.put(("note", "order"), Field { kind: :link("order") })
+  if is_linked {
+    before.cells.put(("note", "order", "first"), link_to("first"))
+  }
+
+  var after = copy before, tx = saved_state.fake_tx("ann", Moment.epoch(), role: Role.editor.rank)
+  for type_name in ["line", "order"] { after.records.remove((type_name, "first")) }
+  saved_state.run_rules(before, after, edit tx)
+  expect (tx.broken_rule is not none) == is_linked
+}
+
 test "nobody types over a computed value" {
   typed = Cell { value: :text("hi"), entry: Entry { by: "ann", at: Moment.epoch() } }
   expect is_allowed(:owner, state => state.cells.put(("order", "note", "first"), typed))
