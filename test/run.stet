@@ -1,14 +1,10 @@
 // Tries the built server, for what a simulation can't show: real sockets and files, and speed.
 import exec
 import json { Json }
-import settings
 import tasks
 import web
+import ./client { Edited, add, define, log_in, send, start }
 
-data Login is Json { name: Text, password: Text }
-data Session is Json { token: Text }
-data Change is Json { field: Text }
-data Edited is Json { id: Text, changes: List<Change>, recomputed: Int }
 data Record is Json { values: Map<Text, Text> }
 data Explanation is Json { is_complete: Bool }
 data Item is Json { id: Text }
@@ -16,43 +12,6 @@ data Found is Json { items: List<Item>, next: Text?, count: Int, sum: Text }
 
 const editors = 40
 const lines = 100_000
-const owner = Login { name: "owner", password: "a long password" }
-
-// Starts the server, and waits until it says that it's ready.
-fn start() -> exec.Child {
-  program = settings.program("PROGRAM") else panic("PROGRAM isn't set")
-  options = exec.Start {
-    output: :pipe,
-    error: :inherit,
-    overrides: exec.any_environment(),
-    settings: [
-      exec.EnvVar { name: "OWNER_NAME", value: "owner" },
-      exec.EnvVar { name: "OWNER_PASSWORD", value: "a long password" },
-    ],
-  }
-
-  :started(server) = exec.start(program, options) else panic("the server didn't start")
-  if Exec.stream(server, :output)?.next() is none { panic("the server didn't start") }
-  server
-}
-
-fn send<T: Json + Owned>(api: web.Client, method: Literal, path: Url, body: Str) -> T {
-  response = api.request(path, web.Request { method, body: :json(body) })
-  json.decode<T>(response.body)
-}
-
-fn define(api: web.Client, type_name: Str, field: Str, definition: Str) {
-  _ = send<json.Tree>(api, "PUT", "/types/{type_name}/fields/{field}", definition)
-}
-
-fn add(api: web.Client, type_name: Str, take values: json.Writer) -> Text {
-  send<Edited>(
-    api,
-    "POST",
-    "/types/{type_name}/records",
-    json.object().object("values", values).finish(),
-  ).id
-}
 
 fn check_total(api: web.Client, order: Str, expected: Str) {
   total = api.get_json<Record>("/types/order/records/{order}").values["total"]
@@ -76,10 +35,8 @@ fn check_search(api: web.Client, order: Str) {
 
 // One order has 100,000 lines, all for one product, whose price then changes.
 fn main() {
-  url = settings.url("URL") else panic("URL isn't set")
-  var api = web.Client { site: web.site(url), timeout: 60s }, server = start()
-  token = api.post_json<Session>("/login", json.encode(owner)).token
-  api.auth = web.bearer_from_secret(copy token, url)
+  var server = start()
+  api = log_in()
   for name in ["order", "line", "product"] {
     _ = send<json.Tree>(api, "POST", "/types", json.object().put("name", name).finish())
   }

@@ -1,0 +1,56 @@
+// How the scripts start the built server and talk to it.
+import exec
+import json { Json }
+import settings
+import web
+
+data Login is Json { name: Text, password: Text }
+data Session is Json { token: Text }
+pub data Change is Json { field: Text }
+pub data Edited is Json { id: Text, changes: List<Change>, recomputed: Int }
+
+const owner = Login { name: "owner", password: "a long password" }
+
+// Starts the server, and waits until it says that it's ready.
+pub fn start() -> exec.Child {
+  program = settings.program("PROGRAM") else panic("PROGRAM isn't set")
+  options = exec.Start {
+    output: :pipe,
+    error: :inherit,
+    overrides: exec.any_environment(),
+    settings: [
+      exec.EnvVar { name: "OWNER_NAME", value: "owner" },
+      exec.EnvVar { name: "OWNER_PASSWORD", value: "a long password" },
+    ],
+  }
+
+  :started(server) = exec.start(program, options) else panic("the server didn't start")
+  if Exec.stream(server, :output)?.next() is none { panic("the server didn't start") }
+  server
+}
+
+pub fn log_in() -> web.Client {
+  url = settings.url("URL") else panic("URL isn't set")
+  var api = web.Client { site: web.site(url), timeout: 60s }
+  token = api.post_json<Session>("/login", json.encode(owner)).token
+  api.auth = web.bearer_from_secret(copy token, url)
+  api
+}
+
+pub fn send<T: Json + Owned>(api: web.Client, method: Literal, path: Url, body: Str) -> T {
+  response = api.request(path, web.Request { method, body: :json(body) })
+  json.decode<T>(response.body)
+}
+
+pub fn define(api: web.Client, type_name: Str, field: Str, definition: Str) {
+  _ = send<json.Tree>(api, "PUT", "/types/{type_name}/fields/{field}", definition)
+}
+
+pub fn add(api: web.Client, type_name: Str, take values: json.Writer) -> Text {
+  send<Edited>(
+    api,
+    "POST",
+    "/types/{type_name}/records",
+    json.object().object("values", values).finish(),
+  ).id
+}
