@@ -1,6 +1,6 @@
 // Creating, editing and deleting records. Each returns all that it changed. One that's refused may
 // have edited the State first, so its caller has to discard that.
-import ./changes { lists_exactly }
+import ./changes { lists_exactly, lists_join }
 import ./freshness { is_sound }
 import ./names { FieldId, Place, RecordId }
 import ./recalculation { Outcome, recalculate }
@@ -72,6 +72,29 @@ pub fn delete(edit state: State, record: RecordId, links: Set<FieldId>) -> Delet
   claim if succeeds and is_sound(old state) { is_sound(state) }
   claim if succeeds { lists_exactly(result.outcome.changes, old state, state) }
   claim if succeeds { not state.has_record(record) }
+  claim if succeeds { lists_asked_for(result.deleted, old state, record, links) }
+  claim if succeeds {
+    every other: RecordId {
+      state.has_record(other)
+        == ((old state).has_record(other) and not is_asked_for(old state, record, links, other))
+    }
+  }
+
+  claim if succeeds and (old state).values_belong() {
+    every other: RecordId {
+      result.deleted.has(other) == ((old state).has_record(other) and not state.has_record(other))
+    }
+  }
+
+  // Only a link from a record that would stay can stop it.
+  claim if (old state).values_belong() and (old state).has_record(record) and fails {
+    any place: Place {
+      (old state).at(place) is :link(target)
+        and is_asked_for(old state, record, links, target)
+        and not is_asked_for(old state, record, links, place.record)
+    }
+  }
+
   claim every place: Place {
     is_asked_for(old state, record, links, place.record)
       or state.is_computed(place)
@@ -91,7 +114,16 @@ pub fn delete(edit state: State, record: RecordId, links: Set<FieldId>) -> Delet
 
   // They all go before anything is recalculated, so a total is worked out once.
   var changes = List<Change>()
-  for gone in deleted { changes.append(erase(edit state, gone)) }
+  for done, gone in deleted {
+    invariant lists_exactly(changes, before, state)
+    invariant has_erased(before, state, deleted[..done])
+
+    spec between = state
+    erased = erase(edit state, gone)
+    proof lists_join(changes, erased, before, between, state)
+    changes.append(erased)
+  }
+
   Deletion { deleted, outcome: recalculate(edit state, proof_only(before), changes) }
 }
 
@@ -100,15 +132,49 @@ spec fn is_asked_for(state: State, record: RecordId, links: Set<FieldId>, other:
   other == record or any link in links { state.is_child(other, record.id, link) }
 }
 
+// Whether `listed` has each of those once, with `record` first and the rest by type and id.
+spec fn lists_asked_for(
+  listed: [RecordId],
+  state: State,
+  record: RecordId,
+  links: Set<FieldId>,
+) -> Bool {
+  (every other: RecordId {
+    listed.has(other) == is_asked_for(state, record, links, other)
+  })
+    and listed.all_distinct(other => other)
+    and listed.first() == record
+    and every i in 2..listed.size {
+      (listed[i - 1].type_name, listed[i - 1].id) <= (listed[i].type_name, listed[i].id)
+    }
+}
+
 fn with_children(state: State, record: RecordId, links: Set<FieldId>) -> List<RecordId> {
+  claim lists_asked_for(result, state, record, links)
+
   var children = Set<RecordId>()
-  for link in links { children.extend(state.children(record.id, link)) }
+  for link in links {
+    invariant every child: RecordId {
+      children.has(child) == any done in links {
+        not _rest.has(done) and state.is_child(child, record.id, done)
+      }
+    }
+
+    children.extend(state.children(record.id, link))
+  }
+
   _ = children.swap_remove(record)  // It may link to itself.
   [record] + children.keys().sorted_by(child => (child.type_name[..], child.id[..]))
 }
 
 // Returns a field by which some other record links to one of these, and which one.
 fn link_from_outside(state: State, records: [RecordId]) -> (FieldId, RecordId)? {
+  claim if state.values_belong() and result is not none {
+    any place: Place {
+      state.at(place) is :link(target) and records.has(target) and not records.has(place.record)
+    }
+  }
+
   inside = Set.of(records)
   for type_name, targets in records.group_by(record => record.type_name) {
     for link in state.links_to(type_name) {
@@ -125,6 +191,9 @@ fn link_from_outside(state: State, records: [RecordId]) -> (FieldId, RecordId)? 
 
 // Removes a record and its values.
 fn erase(edit state: State, record: RecordId) -> List<Change> {
+  claim lists_exactly(result, old state, state)
+  claim has_erased(old state, state, [record])
+
   var changes = List<Change>()
   fields = state.fields_of(record.type_name)
   for done, (field, _) in fields {
@@ -142,6 +211,23 @@ fn erase(edit state: State, record: RecordId) -> List<Change> {
 
   state.records.remove(record.key())
   changes
+}
+
+// Whether these records and their values have gone, and nothing else has changed.
+spec fn has_erased(before: State, after: State, gone: [RecordId]) -> Bool {
+  identical(after.types, before.types)
+    and identical(after.fields, before.fields)
+    and (every record: RecordId {
+      after.has_record(record) == (before.has_record(record) and not gone.has(record))
+    })
+    and every place: Place {
+      if not gone.has(place.record) {
+        after.at(place) == before.at(place)
+      } else {
+        after.at(place) is :blank
+          or (not before.has_field(place.field_id()) and after.at(place) == before.at(place))
+      }
+    }
 }
 
 fn enter(

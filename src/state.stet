@@ -96,6 +96,8 @@ pub fn State.fields_of(self, type_name: Str) -> List<(FieldId, Field)> {
 
 // Returns the fields, of any type, that link to this one.
 pub fn State.links_to(self, type_name: Str) -> List<FieldId> {
+  claim every link in result { target_of(@fields, link) == type_name }
+
   @fields.all().filter_map(row => {
     if row.value().kind != :link(type_name) { return none }
     FieldId { type_name: row.key().0, name: row.key().1 }
