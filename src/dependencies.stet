@@ -40,6 +40,7 @@ fn collect(state: State, type_name: Str, route: [Hop], expr: Expr, edit reads: S
   match expr.form {
     :literal(_) => {}
     :apply(_, operands) => for done, operand in operands {
+      // All that the earlier operands need has been collected.
       invariant every need: Need {
         every i in 0..done {
           if needs(state.fields, type_name, route, operands[i], need) {
