@@ -42,7 +42,7 @@ The roles are viewer, editor and administrator, and each may do all that the ear
 | `GET /types/TYPE/search` | viewer | Finds, sorts and totals records. See Searching |
 | `GET /types/TYPE/records/ID/explain/FIELD` | viewer | How the value was reached |
 | `POST /types/TYPE/records`, `PATCH /types/TYPE/records/ID` | editor | Takes `values`. Fields that are left out stay as they are, and null clears one |
-| `DELETE /types/TYPE/records/ID` | editor | Refused while another record links to it |
+| `DELETE /types/TYPE/records/ID` | editor | Refused while another record links to it, unless `?with=` deletes that too. See Deleting |
 | `POST /types`, `DELETE /types/TYPE` | administrator | The first takes `name`. A type can't be deleted while it has records or another type uses it |
 | `PUT /types/TYPE/fields/FIELD` | administrator | Takes `kind` (`number`, `text`, `date`, `boolean` or `link`), with `to` for a link or `formula` for a computed field. It can replace a formula, and returns how many values `changed` |
 | `DELETE /types/TYPE/fields/FIELD` | administrator | Deletes its values too. Refused while a formula reads it |
@@ -53,7 +53,7 @@ The roles are viewer, editor and administrator, and each may do all that the ear
 - **An edit** returns its record's `id`, the `changes` (each with `type`, `id`, `field`, `was` and `now`), and how many values were `recomputed`.
 - **An explanation** has `values`: the one you asked about, and then each one behind it. A computed one has its `formula` and `steps`, and a plain one says who `entered` it. After about 2,000 items or 1 MB of text it stops, with `is_complete` false. Then ask about a value that's missing, or pass a value's `next_step` as `?from_step=`.
 - **A list** has `items` and `next`, and takes `?limit=` and `?from=NEXT`.
-- **A refusal** has an `error` and a `message`. A bad formula also has a `position`, and a loop has `loop`. A search names its bad parameter in `field`.
+- **A refusal** has an `error` and a `message`. A bad formula also has a `position`, and a loop has `loop`. A search or a deletion names its bad parameter in `field`.
 - A write that repeats an `Idempotency-Key` header isn't done twice.
 
 ## Formulas
@@ -98,10 +98,26 @@ Each reply shows the data at one moment. A later page goes on from the place in 
 
 A bad formula gets 400 `bad_formula`, and any other bad or unknown parameter gets 400 `bad_request`.
 
+## Deleting
+This deletes an order along with the lines whose `order` it is:
+
+```sh
+api DELETE "/types/order/records/$order?with=line.order"
+```
+```json
+{"id":"…","changes":[…],"recomputed":0,"deleted":[{"type":"order","id":"…"},{"type":"line","id":"…"}]}
+```
+
+`with` names links to the record's type, each written as in a rollup, with commas between them: `with=line.order,note.order`. It covers the records that link directly to this one by any of them. The reply is an edit's, and its `deleted` has the record that you asked for, and then the rest by type name and id. Without `with`, there's no `deleted`.
+
+If a record that would stay links to any that would go, nothing is deleted, and you get 409 `in_use`. A `with` that's empty, is sent twice, or names anything but links to the type gets 400 `bad_request`.
+
 ## Sizes
 A number has up to 18 digits before the point and 12 after it. Text has up to 10,000 bytes, and a formula 2,000, with brackets about 70 deep. There may be 200 types, with 200 fields each. A request's URL and headers may take 64 KB together.
 
 An edit is saved in one change with all that follows from it, and other writes wait for it. A rollup that's affected reads all of its records again, which took 0.1 s for 100,000. An edit that changed 100,000 values took about 1 s, and one that changed 900,000 took 9 s. One that needs over 60 s, 1 GiB of memory or 256 MiB of writes is refused whole. So is one that keeps another write, or a login, waiting for 10 s. All the data is held in memory.
+
+Deleting an order with its 100,000 lines, of four values each, took 5 to 8 s, and the reply was 49 MB. Each field that links to lines adds about 0.2 s. It has an edit's limits: lines of 10 values took 13 s, and lines of 24 were refused for memory.
 
 A search saves nothing and keeps no edit waiting. Like an explanation, it's stopped at 60 s or 1 GiB. Each page goes through all the records that `linked` keeps, and no others. These times are for one page, with 100,000 lines in 20,000 orders of 1,000 customers:
 
@@ -117,6 +133,8 @@ A search saves nothing and keeps no edit waiting. Like an explanation, it's stop
 **Proved**
 - **No value is stale.** After a write by any route, each computed value is what its formula gives from the values that are stored, which is what a full recalculation would give. That covers edits, moves, deletions and new formulas.
 - **An edit lists exactly what changed:** each value that's different, once, with what it was and is. It sets the plain values that it was given, and no others. Turning the request into values, and the list into JSON, is only tested.
+- **A deletion removes just the records that were asked for:** the record, and those that link directly to it by a link in `with`. Every other record keeps its plain values. `deleted` names each record that went, once, and no other, in the order under Deleting. Reading `with`, and turning the list into JSON, are only tested.
+- A deletion is only refused as `in_use` if a record that would stay links to one that would go. That it's always refused then is tested, and checked on every write.
 - Defining a field or a formula, or adding or deleting a type, changes no value that an editor entered. Deleting a field changes only its own.
 - **No route saves a formula that depends on itself,** by any field that it names.
 - Once its values have been read, an edit to a record that exists is refused just if it sets a computed field or links to no record. The limits under Sizes, and the checks below, may still stop it from being saved. Nobody's edit sets or clears a computed value.
@@ -143,4 +161,4 @@ A search saves nothing and keeps no edit waiting. Like an explanation, it's stop
 - That an explanation stays within its size, and that its first page only works with the values that it shows. A later page also works out the steps that it skips.
 - Reading a search's parameters, cutting its page to size, its `next` and `from`, and its JSON. So that a record comes exactly once over a whole run of pages is tested: random searches are compared with the model, with edits between their pages. A search's times, and that it keeps no edit waiting, were only measured by hand.
 - The parser, the type checker, each function, and reading and writing numbers as text. Every operation is compared with the model on ordinary, extreme, blank and error values.
-- Crashes, disk faults, retries and editors who work at once, in simulation, and an order of 100,000 lines on the built server.
+- Crashes, disk faults, retries and editors who work at once, in simulation, and editing and deleting an order of 100,000 lines on the built server.
