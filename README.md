@@ -132,24 +132,25 @@ A search saves nothing and keeps no edit waiting. Like an explanation, it's stop
 ## What's proved, and what isn't
 **Proved**
 - **No value is stale.** After a write by any route, each computed value is what its formula gives from the values that are stored, which is what a full recalculation would give. That covers edits, moves, deletions and new formulas.
-- **An edit lists exactly what changed:** each value that's different, once, with what it was and is. It sets the plain values that it was given, and no others. Turning the request into values, and the list into JSON, is only tested.
-- **A deletion removes just the records that were asked for:** the record, and those that link directly to it by a link in `with`. Every other record keeps its plain values. `deleted` names each record that went, once, and no other, in the order under Deleting. Reading `with`, and turning the list into JSON, are only tested.
-- A deletion is only refused as `in_use` if a record that would stay links to one that would go. That it's always refused then is tested, and checked on every write.
+- **An edit lists exactly what changed:** each value that's different, once, with what it was and is. It sets the plain values that it was given, and no others. It never sets or clears a computed value directly.
+- **A deletion removes just the records that were asked for:** the record, and those that link directly to it by a link in `with`. Every other record keeps its plain values. `deleted` names each record that went, once, and no other, in the order under Deleting.
+- A deletion is only refused as `in_use` if a record that would stay links to one that would go. That no link is left leading to a deleted record isn't proved, but is checked on every write.
 - Defining a field or a formula, or adding or deleting a type, changes no value that an editor entered. Deleting a field changes only its own.
 - **No route saves a formula that depends on itself,** by any field that it names.
-- Once its values have been read, an edit to a record that exists is refused just if it sets a computed field or links to no record. The limits under Sizes, and the checks below, may still stop it from being saved. Nobody's edit sets or clears a computed value.
-- A formula's `+` and `-` on numbers give the exact answer if that fits, and `number_too_large` if it doesn't. So do `sum` and `count`, over just the records that link here and pass the filter. A rollup that meets errors gives that of the lowest id.
+- An edit to an existing record, with values of the right kinds, is refused if it sets a computed field or links to a record that doesn't exist. Otherwise it's accepted, though the limits under Sizes and the checks below may still stop it from being saved.
+- A formula's `+` and `-` on numbers give the exact answer if that fits, and `number_too_large` if it doesn't. So do `sum` and `count`, over just the records that link here and pass the filter. If any of those records gives an error, so does the rollup: that of the record with the lowest id.
 - A formula's `/` on two numbers gives `division_by_zero` just when the divisor is zero.
 - A formula's `*` and `/` on two numbers give an error, or a number that's as near to the exact answer as 12 places allow. A product that fits is always given. That a quotient which fits is always given, and which way a tie goes, are only tested.
 - **A search finds just what matches, in order.** From any place in the order, it finds the next records that `linked` keeps and `where` is true of, each once, and skips none. The order is the one under Searching.
-- A search's `count`, `undecided` and `sum` are exact, and cover every record that `linked` keeps, wherever the page begins. The sum is the error of the lowest id if there's one, and is never a number if a record is undecided.
-- From one page to the next, a match that keeps its sort value is either shown or still to come, and never both. Once it's been passed, it's never to come again.
-- No route lets someone below an administrator change a type or a field, or a viewer change a record or a value.
+- A search's `count`, `undecided` and `sum` are exact, and cover the whole search, wherever the page begins. The sum treats errors as a rollup does, and is never a number if a record is undecided.
+- A page that begins where the last one ended skips no match and repeats none, if the data is the same. That `next` and `from` lead to that place, and paging while records are edited, are only tested.
+- No route lets someone below an administrator change a type or a field, or a viewer change a record or a value. Who may add members or give them roles, and that a stranger can't read records, are only tested.
 
 **Where the proofs stop**
-- They start from a formula as the parser reads it. src/meaning.stet says what it then comes to, and takes each function that isn't named above, such as `round` or `add_months`, from the code. So a function that's wrong would give values that are wrong, though not stale.
+- Reading a request and writing its reply are only tested. That includes an edit's values, a formula's text, `with`, a search's parameters, and the JSON of records, `changes` and `deleted`.
+- Comparisons, text, dates, functions such as `round`, and what arithmetic does with a blank or an error are only tested. A mistake there would give values that are wrong, though not stale, and wrong matches in a search. src/meaning.stet says what the proofs take a formula to mean.
 - The order of recalculation comes from a library, and is checked on every call. The proofs about stale values and loops rest on that check. Each loop that's shown is checked too, against the inputs that were saved with its formulas.
-- They don't rule out a panic. A request that panics gets a 500, and saves nothing.
+- The proofs don't rule out a panic. A request that panics gets a 500, and saves nothing.
 - They show that a new store starts out right, and that each write keeps it so. Nothing rechecks old values at startup, so a version that changes what a formula means has to recalculate them. Putting a formula again recalculates it in every record.
 - They trust the server library's sign-in and store.
 
@@ -159,6 +160,6 @@ A search saves nothing and keeps no edit waiting. Like an explanation, it's stop
 - That an edit recomputes only as many values as depend on it, that a formula with no loop or mistake is accepted, and that an accepted one never meets a value of the wrong kind. Random edits, moves, deletions and formulas are compared with a separate, slow model, which also checks the values, the changes and the loops. It draws every kind of field, function and rollup, with two links from each type to each type.
 - That an explanation's steps are the model's and end in the stored value, and that it lists just the values that were read. A formula that's only a constant has no steps.
 - That an explanation stays within its size, and that its first page only works with the values that it shows. A later page also works out the steps that it skips.
-- Reading a search's parameters, cutting its page to size, its `next` and `from`, and its JSON. So that a record comes exactly once over a whole run of pages is tested: random searches are compared with the model, with edits between their pages. A search's times, and that it keeps no edit waiting, were only measured by hand.
+- That a search's page is cut to size, and that a record which keeps matching and keeps its sort value comes exactly once over a whole run of pages. Random searches are compared with the model, with edits between their pages. A search's times, and that it keeps no edit waiting, were only measured by hand.
 - The parser, the type checker, each function, and reading and writing numbers as text. Every operation is compared with the model on ordinary, extreme, blank and error values.
 - Crashes, disk faults, retries and editors who work at once, in simulation, and editing and deleting an order of 100,000 lines on the built server.
