@@ -1,7 +1,7 @@
 # Notes
 
 ## Open questions
-- What should a deletion with `with` do if a record that it doesn't cover links to one that it does, as a shipment might to one of the order's lines? For now it's refused whole, with 409 `in_use`. Deleting the shipment or clearing its link would break rule 11, and leaving the link would break rule 4.
+None.
 
 ## Rules that must always hold
 1. No value is ever stale. Each equals what a full recalculation would give, whatever was edited, moved, deleted or redefined.
@@ -16,6 +16,7 @@
 10. While I page through a search, a record that keeps matching and keeps its sort value comes exactly once, whatever else is edited.
 11. Only the records that I asked for are deleted, and every other record keeps what was entered in it.
 12. A deletion's `deleted` names each record that went, once, and no other.
+13. If a record that stays links to one that would go, as a shipment might to one of an order's lines, the deletion gets 409 `in_use`, and nothing is deleted.
 
 ## Other rules
 - Every member may read every record. Nobody signs up by themselves, and what a removed member entered stays.
