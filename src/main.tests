@@ -719,6 +719,49 @@ test "a search shows the data at one moment, while editors move lines" {
   })
 }
 
+// Returns the ids of five new lines, whose quantities are 1 to 5.
+fn five_lines(editor: TestClient) -> List<Text> {
+  List.filled_by(5, i => add(editor, "line", "'quantity':{i + 1}"))
+}
+
+test "a list refuses a parameter that it doesn't have" {
+  with_server(() => {
+    owner = open_shop()
+    lines = five_lines(owner)
+    for query in ["where=quantity%3D99", "sort=quantity", "linked=order:x", "form=x"] {
+      expect fault_in(owner.get("/types/line/records?{query}"))
+        == "bad_request in {query.cut('=').0}"
+    }
+
+    for list in ["/types", "/members"] {
+      expect fault_in(owner.get("{list}?where=x")) == "bad_request in where"
+    }
+
+    expect ids_in(owner.get("/types/line/records?limit=2&from=")) == lines[..2]
+  })
+}
+
+test "a list refuses a `from` that isn't its own, and takes its own after a deletion and a restart" {
+  with_server(() => {
+    owner = open_shop()
+    lines = five_lines(owner)
+    next = owner.get("/types/line/records?limit=2").text_at("next")
+    of_search = search(owner, "line", "limit=2").text_at("next")
+    for from in ["junk", next[..next.size - 1], next[..next.size - 4], of_search] {
+      expect fault_in(owner.get("/types/line/records?from={from}")) == "bad_request in from"
+    }
+
+    for list in ["/types/order/records", "/types", "/members"] {
+      expect fault_in(owner.get("{list}?from={next}")) == "bad_request in from"
+    }
+
+    expect owner.delete("/types/line/records/{lines[1]}").status() == 200
+    kill()
+    start([])
+    expect ids_in(owner.get("/types/line/records?limit=2&from={next}")) == lines[2..4]
+  })
+}
+
 // `records` has each record by its name, such as "Ann" or "A1".
 data Stationer { owner: TestClient, editor: TestClient, records: Map<Text, RecordId> = Map() }
 
