@@ -762,6 +762,74 @@ test "a list refuses a `from` that isn't its own, and takes its own after a dele
   })
 }
 
+const lists: List<Text> = ["/members", "/types", "/types/customer/records", "/types/line/records"]
+
+// Gives each of `lists` three items or more, and returns the owner. The second of each is unused.
+fn fill_lists() -> TestClient {
+  owner = open_shop()
+  for name in ["ann", "bo"] { _ = add_member(name, :viewer) }
+
+  for type_name in ["customer", "line"] {
+    for _ in 0..3 { _ = add(owner, type_name, "") }
+  }
+
+  _ = owner.post("/types", `{"name":"draft"}`)
+  owner
+}
+
+test "every list refuses every parameter but `limit` and `from`" (drawn: List<Text>) {
+  set_time_limit(120s)
+  with_server(() => {
+    owner = open_shop()
+    for name in drawn.first_items(5) + ["", "From", "from ", "limit[]"] {
+      if name[..] is "limit" | "from" { continue }
+      sent = name.percent_encode()
+      for list in lists {
+        for query in ["{sent}=1", "limit=1&{sent}=&from="] {
+          expect fault_in(owner.get("{list}?{query}")) == "bad_request in {name}"
+        }
+      }
+    }
+  })
+}
+
+test "every list refuses a `next` that's damaged anywhere, or is another list's or a search's" {
+  set_time_limit(120s)
+  with_server(() => {
+    (owner, list) = (fill_lists(), each(lists))
+    next = owner.get("{list}?limit=1").text_at("next")
+    others = lists.filter(other => other != list) + ["/types/line/search"]
+    var wrong = others.map(other => owner.get("{other}?limit=1").text_at("next"))
+    for at in 0..next.size {
+      (before, after) = (next[..at], next[at + 1..])
+      wrong += [before + after, "{before}{if next[at] == 'A' { "B" } else { "A" }}{after}"]
+      if at > 0 { wrong.push(before) }
+    }
+
+    for from in wrong + ["{next}A", "{next}=", "{next}%20", "{next}{next}"] {
+      expect fault_in(owner.get("{list}?from={from}")) == "bad_request in from"
+    }
+
+    expect fault_in(search(owner, "line", "from={next}")) == "bad_request in from"
+  })
+}
+
+test "every list goes on from its `next`, even once that item is gone and the service restarts" {
+  set_time_limit(120s)
+  with_server(() => {
+    (owner, list) = (fill_lists(), each(lists))
+    (whole, first) = (owner.get(list), owner.get("{list}?limit=2"))
+    rest = "{list}?limit=1&from={first.text_at("next")}"
+    expect owner.get(rest).json_at("items.0") == whole.json_at("items.2")
+
+    last = first.text_at(if list == "/types" { "items.1.name" } else { "items.1.id" })
+    expect owner.delete("{list}/{last}").status() is 200 | 204
+    kill()
+    start([])
+    expect owner.get(rest).json_at("items.0") == whole.json_at("items.2")
+  })
+}
+
 // `records` has each record by its name, such as "Ann" or "A1".
 data Stationer { owner: TestClient, editor: TestClient, records: Map<Text, RecordId> = Map() }
 
