@@ -17,6 +17,7 @@ None.
 11. Only the records that I asked for are deleted, and every other record keeps what was entered in it.
 12. A deletion's `deleted` names each record that went, once, and no other.
 13. If a record that stays links to one that would go, as a shipment might to one of an order's lines, the deletion gets 409 `in_use`, and nothing is deleted.
+14. A list goes on from where I asked, or is refused. It never silently starts again or ignores a parameter.
 
 ## Other rules
 - Every member may read every record. Nobody signs up by themselves, and what a removed member entered stays.
@@ -39,6 +40,7 @@ None.
 - A retry needn't repeat a large list of changes. A repeat of a write whose reply was over 1 MiB, or over 2,000 bytes once memory is half full, gets 409 `already_done`, and not the list of changes.
 - Links among the records that are deleted together don't stop the deletion. A record that links to itself by one of the links in `with` is listed once, first.
 - A `with` has no spaces, even after a comma. A record that doesn't exist gets 404 whatever `with` names. A deletion ignores any other parameter.
+- A list of a type that doesn't exist gets 404, whatever its `from` or its unknown parameters.
 - A search's empty `from` asks for the first page, as a list's does. Any other empty parameter is refused, and so is one that's sent twice, or a `linked` with nothing after its colon.
 - A search's formula that's too long is a `bad_formula`, at position 1.
 - A `from` needs the same `sort`, letter for letter, but `linked`, `where`, `sum` and `limit` may change between pages. It's refused if its sort value is no longer of the kind that `sort` gives, as after a field is deleted and defined anew.

@@ -52,8 +52,8 @@ The roles are viewer, editor and administrator, and each may do all that the ear
 - **Values.** A number is sent back as a string, such as `"19.99"`, and may be sent in as either. A date is `"2027-01-31"`, a link is a record's id, a blank is null, and an error is `{"error":"division_by_zero"}`. The other errors are `number_too_large`, `not_a_whole_number`, `no_such_date` and `text_too_long`.
 - **An edit** returns its record's `id`, the `changes` (each with `type`, `id`, `field`, `was` and `now`), and how many values were `recomputed`.
 - **An explanation** has `values`: the one you asked about, and then each one behind it. A computed one has its `formula` and `steps`, and a plain one says who `entered` it. After about 2,000 items or 1 MB of text it stops, with `is_complete` false. Then ask about a value that's missing, or pass a value's `next_step` as `?from_step=`.
-- **A list** has `items` and `next`, and takes `?limit=` and `?from=NEXT`.
-- **A refusal** has an `error` and a `message`. A bad formula also has a `position`, and a loop has `loop`. A search or a deletion names its bad parameter in `field`.
+- **A list** has `items` and `next`, and takes `?limit=` and `?from=NEXT`. A `next` stays good after edits, deletions and restarts. Any other parameter gets 400 `bad_request`, and so does a `from` that's neither empty nor a `next` of that list.
+- **A refusal** has an `error` and a `message`. A bad formula also has a `position`, and a loop has `loop`. A list, a search or a deletion names its bad parameter in `field`.
 - A write that repeats an `Idempotency-Key` header isn't done twice.
 
 ## Formulas
@@ -161,5 +161,6 @@ A search saves nothing and keeps no edit waiting. Like an explanation, it's stop
 - That an explanation's steps are the model's and end in the stored value, and that it lists just the values that were read. A formula that's only a constant has no steps.
 - That an explanation stays within its size, and that its first page only works with the values that it shows. A later page also works out the steps that it skips.
 - That a search's page is cut to size, and that a record which keeps matching and keeps its sort value comes exactly once over a whole run of pages. Random searches are compared with the model, with edits between their pages. A search's times, and that it keeps no edit waiting, were only measured by hand.
+- That a list goes on from its `next`, and refuses any other `from` and any parameter that it doesn't have.
 - The parser, the type checker, each function, and reading and writing numbers as text. Every operation is compared with the model on ordinary, extreme, blank and error values.
 - Crashes, disk faults, retries and editors who work at once, in simulation, and editing and deleting an order of 100,000 lines on the built server.

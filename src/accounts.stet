@@ -7,6 +7,7 @@ import server/members
 import server/verbs { Verbs }
 import ./access { Administrator, Role }
 import ./paging { Page, Wanted }
+import ./refusal { answer }
 import ./state { database }
 
 pub fn add_routes(edit router: http.Router<Text>) {
@@ -55,15 +56,17 @@ fn add_member(caller: Administrator, request: Request, new: NewMember) -> Respon
   })
 }
 
-fn list_members(_: Administrator, wanted: Wanted) -> Page<MemberView> {
-  page = database.members().list(wanted.from, wanted.limit)
-  items = page.items.map(member => {
-    role =
-      Role.all.first_where(role => role.rank == member.role) else panic("every rank is a Role's")
-    MemberView { id: member.id, name: member.name, role }
-  })
+fn list_members(_: Administrator, request: Request, wanted: Wanted) -> Response {
+  answer(() => {
+    page = wanted.page(request, (cursor, limit) => database.members().list(cursor, limit))
+    items = page.items.map(member => {
+      role =
+        Role.all.first_where(role => role.rank == member.role) else panic("every rank is a Role's")
+      MemberView { id: member.id, name: member.name, role }
+    })
 
-  Page { items, next: page.next }
+    http.json_of(200, Page { items, next: page.next })
+  })
 }
 
 fn set_role(caller: Administrator, request: Request, id: Str, new: NewRole) -> Response {

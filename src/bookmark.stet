@@ -1,31 +1,31 @@
-// A search's `next` and `from`. A bookmark holds the whole of the position where a page ended, so
-// it needs nothing to be saved.
-import bytes
+// The `next` and `from` of a list or a search. A bookmark holds the whole of the position where a
+// page ended, so it needs nothing to be saved. Its scope is what it's good for.
+import bytes { Anywhere, Bytes }
 import codec
 import sha256
-import ./ranking { Direction, Position }
+import ./ranking { Direction }
 
-// What a bookmark is good for. `sort` is the formula as it was written.
+// A search's scope. `sort` is the formula as it was written.
 pub data Scope { type_name: Text, sort: Text?, direction: Direction }
-Scope is bytes.Bytes { is_saved = false }
+pub Scope is Bytes { is_saved = false }
 
 const checksum_size = 8
 
 // This catches mistakes, and needs no secret: a member who makes up a bookmark only picks a place
-// among records that they may read.
-fn Scope.checksum(self, content: [u8]) -> List<u8> {
-  copy sha256.sha256(bytes.encode(self) + content)[..checksum_size]
+// among items that they may read.
+fn checksum(scope: any Bytes<Anywhere>, content: [u8]) -> List<u8> {
+  copy sha256.sha256(bytes.encode(scope) + content)[..checksum_size]
 }
 
-pub fn write(scope: Scope, position: Position) -> Text {
+pub fn write(scope: any Bytes<Anywhere>, position: any Bytes<Anywhere>) -> Text {
   content = bytes.encode(position)
-  codec.base64_url(scope.checksum(content) + content)
+  codec.base64_url(checksum(scope, content) + content)
 }
 
 // Returns none if it's damaged, or was written for another scope.
-pub fn read(scope: Scope, bookmark: Str) -> Position? {
+pub fn read<P: Bytes<Anywhere> + Owned>(scope: any Bytes<Anywhere>, bookmark: Str) -> P? {
   sent = try codec.from_base64_exact(bookmark, codec.base64_url_safe)
   content = try sent.slice(checksum_size, sent.size)
-  if sent[..checksum_size] != scope.checksum(content) { return none }
-  bytes.try_decode<Position>(content)
+  if sent[..checksum_size] != checksum(scope, content) { return none }
+  bytes.try_decode<P>(content)
 }

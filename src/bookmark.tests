@@ -1,10 +1,12 @@
+import ./ranking { Position }
+
 test "a bookmark reads back in its own scope, and in no other" (
   scope: Scope,
   other: Scope,
   position: Position,
 ) {
-  expect read(scope, write(scope, position)) == position
-  if other != scope { expect read(other, write(scope, position)) is none }
+  expect read<Position>(scope, write(scope, position)) == position
+  if other != scope { expect read<Position>(other, write(scope, position)) is none }
 }
 
 test "a bookmark that's cut short or mistyped is unreadable" (
@@ -14,7 +16,9 @@ test "a bookmark that's cut short or mistyped is unreadable" (
 ) {
   whole = write(scope, position)
   at = drawn % whole.size
-  expect read(scope, whole[..at]) is none
-  expect read(scope, "{whole[..at]}{if whole[at] == 'A' { "B" } else { "A" }}{whole[at + 1..]}")
-    is none
+  expect read<Position>(scope, whole[..at]) is none
+  expect read<Position>(
+    scope,
+    "{whole[..at]}{if whole[at] == 'A' { "B" } else { "A" }}{whole[at + 1..]}",
+  ) is none
 }

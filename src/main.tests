@@ -1107,6 +1107,10 @@ fn set_up_team(name: Str) -> Customer {
   _ = viewer.get("/types/{type_name}/records/{parent}/explain/share")
   _ = search(viewer, type_name, "from={search(viewer, type_name, "limit=1").text_at("next")}")
   _ = search(viewer, type_name, "linked=parent:{parent}&where=size > 0&sort=share&descending=true")
+  for list in ["/members", "/types", "/types/{type_name}/records"] {
+    _ = admin.get("{list}?from={admin.get("{list}?limit=1").text_at("next")}")
+  }
+
   mistake = add(editor, type_name, "'size':3")
   _ = add(editor, type_name, "'parent':'{mistake}'")
   expect editor.delete("/types/{type_name}/records/{mistake}?with={type_name}.parent").status()

@@ -37,12 +37,13 @@ pub fn RecordView.of(state: State, record: RecordId) -> RecordView {
 fn list(_: SignedIn<Text>, request: Request, type_name: Str, wanted: Wanted) -> Response {
   database.read(request, state => answer(() => {
     schema.check_type_exists(state, type_name)
-    rows = state.records.all().under(type_name)
-    page = rows.page<RecordView>(wanted.from, wanted.limit, ((_, id), _) => {
-      RecordView.of(state, RecordId { type_name, id })
+    page = wanted.page(request, (cursor, limit) => {
+      state.records.all().under(type_name).page<RecordView>(cursor, limit, ((_, id), _) => {
+        RecordView.of(state, RecordId { type_name, id })
+      })
     })
 
-    http.json_of(200, Page { items: page.items, next: page.next })
+    http.json_of(200, page)
   }))
 }
 

@@ -54,15 +54,14 @@ fn TypeView.of(state: State, name: Str) -> TypeView {
   TypeView { name, fields }
 }
 
-fn list_types(_: SignedIn<Text>, request: Request, wanted: Wanted) -> Page<TypeView> {
-  database.read(request, state => {
-    page = state.types.all().page<TypeView>(
-      wanted.from,
-      wanted.limit,
-      (name, _) => TypeView.of(state, name),
-    )
-    Page { items: page.items, next: page.next }
-  })
+fn list_types(_: SignedIn<Text>, request: Request, wanted: Wanted) -> Response {
+  database.read(request, state => answer(() => {
+    page = wanted.page(request, (cursor, limit) => {
+      state.types.all().page<TypeView>(cursor, limit, (name, _) => TypeView.of(state, name))
+    })
+
+    http.json_of(200, page)
+  }))
 }
 
 fn show_type(_: SignedIn<Text>, request: Request, type_name: Str) -> Response {

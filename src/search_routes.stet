@@ -2,7 +2,6 @@
 import bytes
 import format
 import json { Json, RawJson }
-import url
 import server/http { Request, Response, SignedIn }
 import server/verbs { Verbs }
 import ./bookmark { Scope }
@@ -37,14 +36,7 @@ Asked is http.Query {
   null_is_none = false
 }
 
-// The library ignores a parameter that Asked lacks, so a misspelled `where` would match everything.
-fn check_names(request: Request) {
-  for sent in url.parse_query(request.target().cut('?').1 else "") {
-    if sent.name[..] is not "linked" | "where" | "sort" | "descending" | "sum" | "limit" | "from" {
-      fail bad_parameter(sent.name, "a search has no such parameter")
-    }
-  }
-}
+const parameters: [Str] = ["linked", "where", "sort", "descending", "sum", "limit", "from"]
 
 fn Asked.read_search(self, state: State, type_name: Str) -> Search {
   Search {
@@ -97,7 +89,7 @@ fn bad_formula(name: Str, source: Str, offset: Size, message: Str) -> Refusal {
 
 fn Asked.read_from(self, state: State, scope: Scope, sort: Expr?) -> Position? {
   if @from.is_empty() { return none }
-  position = bookmark.read(scope, @from)
+  position = bookmark.read<Position>(scope, @from)
     else fail bad_parameter("from", "it isn't a `next` for this type, sort and direction")
   expr = sort else return position
   kind = typing.kind_of(state, scope.type_name, expr) catch _ { panic("the sort has been checked") }
@@ -138,7 +130,7 @@ data FoundView is Json { page: format.Flat<Page<Item>>, count: Int, undecided: I
 
 fn find(_: SignedIn<Text>, request: Request, type_name: Str, asked: Asked) -> Response {
   database.read(request, state => answer(() => {
-    check_names(request)
+    paging.check_names(request, "a search", parameters)
     schema.check_type_exists(state, type_name)
     wanted = asked.read_search(state, type_name)
     scope = Scope { type_name, sort: asked.sort, direction: wanted.direction }
