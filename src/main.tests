@@ -12,10 +12,12 @@ fn with_server(scene: fn()) {
   scenarios.run(main, settings: ["OWNER_NAME=owner", "OWNER_PASSWORD=owner password"], scene)
 }
 
-fn log_in(name: Str) -> TestClient {
+fn try_login(name: Str) -> Reply {
   login = json.object().put("name", name).put("password", "{name} password").finish()
-  as_user(name).with_login(anonymous().post("/login", login))
+  anonymous().post("/login", login)
 }
+
+fn log_in(name: Str) -> TestClient { as_user(name).with_login(try_login(name)) }
 
 test "a type needs a new, well-formed name, and outlasts a crash" {
   with_server(() => {
@@ -59,6 +61,83 @@ test "administrators hand out roles, and only the owner can remove an administra
     expect al.delete("/members/{ada_id}").status() == 403
     expect log_in("owner").delete("/members/{ada_id}").status() == 204
     expect ada.get("/members").status() == 401
+  })
+}
+
+fn owner_settings(name: Str) -> List<Text> {
+  ["OWNER_NAME={name}", "OWNER_PASSWORD={name} password"]
+}
+
+fn restart_with_owner(name: Str) {
+  kill()
+  start(owner_settings(name))
+}
+
+// Earlier versions saved every owner with the rank 3.
+fn save_old_owners() {
+  with saved_state.Store = database.open() {
+    members.add_admin_from_env("ANN", "ANN_PASSWORD", database, role: 3)
+    members.add_admin_from_env("AL", "AL_PASSWORD", database, role: 3)
+    database.close()
+  }
+}
+
+fn main_on_old_data() -> u8 {
+  save_old_owners() catch _ { return 1 }
+  main()
+}
+
+// Returns the field of each member, by their name.
+fn members_seen_by(admin: TestClient, field: Str) -> Map<Text, Text> {
+  page = admin.get("/members")
+  Map.of_pairs(List.filled_by(ids_in(page).size, i => {
+    (page.text_at("items.{i}.name"), page.text_at("items.{i}.{field}"))
+  }))
+}
+
+fn demote(admin: TestClient, id: Str) -> Reply {
+  admin.put("/members/{id}/role", `{"role":"viewer"}`)
+}
+
+test "a new owner can demote the owners that an earlier version saved" {
+  saved: List<Text> = ["ANN=ann", "ANN_PASSWORD=ann password", "AL=al", "AL_PASSWORD=al password"]
+  scenarios.run(main_on_old_data, settings: saved + owner_settings("bea"), () => {
+    (ann, bea) = (log_in("ann"), log_in("bea"))
+    expect members_seen_by(ann, "role").values() == ["owner", "owner", "owner"]
+    ids = members_seen_by(ann, "id")
+    for owner in [ann, bea] {
+      expect owner.delete("/members/{ids["bea"]}").status() == 403
+      expect demote(owner, ids["bea"]).status() == 403
+    }
+
+    for name in ["ann", "al"] { expect demote(bea, ids[name]).status() == 204 }
+    expect ann.post("/types", `{"name":"order"}`).status() == 403
+  })
+}
+
+test "the latest owner can remove the earlier ones for good, and what they entered stays" {
+  scenarios.run(main, settings: owner_settings("ann"), () => {
+    ann = log_in("ann")
+    _ = ann.post("/types", `{"name":"order"}`)
+    define(ann, "order", "discount", `{"kind":"number"}`)
+    order = add(ann, "order", "'discount':5")
+    _ = ann.post("/members", `{"name":"ada","password":"ada password","role":"administrator"}`)
+    for name in ["bea", "cy"] { restart_with_owner(name) }
+    (ada, bea, cy) = (log_in("ada"), log_in("bea"), log_in("cy"))
+    ids = members_seen_by(cy, "id")
+    for name in ["ann", "bea", "cy"] { expect ada.delete("/members/{ids[name]}").status() == 403 }
+    expect bea.delete("/members/{ids["cy"]}").status() == 403
+    for name in ["ann", "bea"] { expect cy.delete("/members/{ids[name]}").status() == 204 }
+
+    if each(false, true) { restart_with_owner("ann") }
+    for (name, client) in [("ann", ann), ("bea", bea)] {
+      expect client.get("/types").status() == 401 and try_login(name).status() == 401
+    }
+
+    expect cy.get("/types/order/records/{order}").text_at("values.discount") == "5"
+    expect cy.put("/members/{ids["ada"]}/role", `{"role":"owner"}`).status() == 400
+    expect cy.post("/members", `{"name":"di","password":"di password","role":"owner"}`).status()
+      == 400
   })
 }
 
