@@ -95,8 +95,8 @@ fn members_seen_by(admin: TestClient, field: Str) -> Map<Text, Text> {
   }))
 }
 
-fn demote(admin: TestClient, id: Str) -> Reply {
-  admin.put("/members/{id}/role", `{"role":"viewer"}`)
+fn give_role(admin: TestClient, id: Str, role: Role) -> Reply {
+  admin.put("/members/{id}/role", json.object().put("role", role.name).finish())
 }
 
 test "a new owner can demote the owners that an earlier version saved" {
@@ -107,10 +107,10 @@ test "a new owner can demote the owners that an earlier version saved" {
     ids = members_seen_by(ann, "id")
     for owner in [ann, bea] {
       expect owner.delete("/members/{ids["bea"]}").status() == 403
-      expect demote(owner, ids["bea"]).status() == 403
+      expect give_role(owner, ids["bea"], :viewer).status() == 403
     }
 
-    for name in ["ann", "al"] { expect demote(bea, ids[name]).status() == 204 }
+    for name in ["ann", "al"] { expect give_role(bea, ids[name], :viewer).status() == 204 }
     expect ann.post("/types", `{"name":"order"}`).status() == 403
   })
 }
@@ -138,6 +138,88 @@ test "the latest owner can remove the earlier ones for good, and what they enter
     expect cy.put("/members/{ids["ada"]}/role", `{"role":"owner"}`).status() == 400
     expect cy.post("/members", `{"name":"di","password":"di password","role":"owner"}`).status()
       == 400
+  })
+}
+
+type Person = ann | bea | cy | di | eve
+
+// `act` has one person give another a role, or with none remove them.
+type OwnerStep = start_as(Person) | act(Person, Person, GivenRole?)
+type GivenRole = Role where it is not :owner
+
+// `added` has everyone who has been an owner, earliest first. `roles` has those who are members.
+data Team { added: List<Person> = [], roles: Map<Person, Role> = Map() }
+
+fn Team.may_act(self, by: Person, on: Person) -> Bool {
+  match (@roles[by], @roles[on]) {
+    (:owner, :owner) => @added[(@added.find(on) else panic("they were added")) + 1..].has(by)
+    (:owner, _) | (:administrator, :viewer | :editor) => true
+    else => false
+  }
+}
+
+test "whatever the starts and removals, just a later owner can shut out an owner" (
+  steps: List<OwnerStep>,
+) {
+  set_time_limit(120s)
+  scenarios.run(main, () => {
+    var team = Team {}, clients = Map<Person, TestClient>(), ids = Map<Person, Text>()
+    first = Person.all[..3].map(person => OwnerStep.start_as(person))
+    last: List<OwnerStep> = Person.all.map(person => OwnerStep.act(:eve, person, none))
+    for step in first + steps.first_items(12) + [OwnerStep.start_as(:eve)] + last {
+      match step {
+        :start_as(person) => {
+          restart_with_owner(person.name)
+          if not team.added.has(person) {
+            team.added.push(person)
+            team.roles[person] = :owner
+            clients[person] = log_in(person.name)
+            ids[person] = members_seen_by(clients[person], "id")[person.name]
+          }
+        }
+        :act(by, on, given) => {
+          if not team.roles.has(by) or not team.roles.has(on) { continue }
+          reply = match given {
+            some(role) => give_role(clients[by], ids[on], role)
+            none => clients[by].delete("/members/{ids[on]}")
+          }
+
+          expect reply.status() == if team.may_act(by, on) { 204 } else { 403 }
+          if reply.status() == 204 {
+            if given is some(role) { team.roles[on] = role } else { _ = team.roles.swap_remove(on) }
+          }
+        }
+      }
+
+      latest = team.added[team.added.size - 1]
+      expect members_seen_by(clients[latest], "role")
+        == Map.of_pairs(team.roles.map((person, role) => ("{person.name}", "{role.name}")))
+    }
+  })
+}
+
+test "of two owners who shut each other out at once, the later one stays" {
+  with_server(() => {
+    restart_with_owner("bea")
+    (earlier, later) = (log_in("owner"), log_in("bea"))
+    ids = members_seen_by(later, "id")
+    statuses = simulate(only: [], () => tasks.map_index(2, i => match i {
+      0 => later.delete("/members/{ids["owner"]}").status()
+      else => earlier.delete("/members/{ids["bea"]}").status()
+    }))
+
+    expect statuses == [204, 403] or statuses == [204, 401]
+    expect members_seen_by(later, "role") == Map.of_pairs([("bea", "owner")])
+  })
+}
+
+test "a login or a new password gives every owner the same `role`" {
+  with_server(() => {
+    restart_with_owner("bea")
+    name = each("owner", "bea")
+    expect try_login(name).int_at("role") == 3
+    passwords = json.object().put("old_password", "{name} password").put("password", "my own words")
+    expect log_in(name).post("/password", passwords.finish()).int_at("role") == 3
   })
 }
 
