@@ -18,9 +18,11 @@ None.
 12. A deletion's `deleted` names each record that went, once, and no other.
 13. If a record that stays links to one that would go, as a shipment might to one of an order's lines, the deletion gets 409 `in_use`, and nothing is deleted.
 14. A list goes on from where I asked, or is refused. It never silently starts again or ignores a parameter.
+15. A new owner can shut out any earlier one, and only a later owner can shut them out.
 
 ## Other rules
 - Every member may read every record. Nobody signs up by themselves, and what a removed member entered stays.
+- An owner who has been demoted is an ordinary member, whom an earlier owner may change or remove like any other.
 - A name is 1 to 64 of a-z, 0-9 and _, starts with a letter, and isn't `and`, `or`, `not`, `true`, `false` or `where`.
 - A field keeps its name and kind, and stays plain or computed, until it's deleted. A link is always plain, and leads to at most one record.
 - A value depends on all that its formula names, in both branches of a condition. If it's recomputed and comes out the same, what reads it isn't recomputed.

@@ -30,8 +30,16 @@ api GET "/types/line/search?linked=order:$order&sum=price"
 api PUT /types/order/fields/total '{"kind":"number","formula":"sum(line.order, share)"}'
 ```
 
+### Replacing an owner
+1. Restart with a new `OWNER_NAME` and `OWNER_PASSWORD`. That adds another owner, and removes and demotes nobody. The name can't be a member's, or one that has been `OWNER_NAME` before, or else nobody is added.
+2. Log in as the new owner, and find the earlier one's id in `GET /members`.
+3. Remove them by `DELETE /members/ID`, or demote them by `PUT /members/ID/role`. Until then they can do all that they could before. Starting with their name again doesn't undo it.
+4. If their password was stolen, look through `GET /members` for accounts and roles that the thief may have handed out.
+
+An owner gets 403 on a later owner, and on themselves. Owners that were saved before this service ranked them are equals, and a new owner can remove any of them.
+
 ## Routes
-The roles are viewer, editor and administrator, and each may do all that the earlier ones may. An administrator can't change or remove another administrator, but the owner can.
+The roles are viewer, editor and administrator, and each may do all that the earlier ones may. An administrator can't change or remove another administrator, but an owner can. Only a later owner can change or remove an owner.
 
 | Route | Who | What |
 |-|-|-|
@@ -144,7 +152,7 @@ A search saves nothing and keeps no edit waiting. Like an explanation, it's stop
 - **A search finds just what matches, in order.** From any place in the order, it finds the next records that `linked` keeps and `where` is true of, each once, and skips none. The order is the one under Searching.
 - A search's `count`, `undecided` and `sum` are exact, and cover the whole search, wherever the page begins. The sum treats errors as a rollup does, and is never a number if a record is undecided.
 - A page that begins where the last one ended skips no match and repeats none, if the data is the same. That `next` and `from` lead to that place, and paging while records are edited, are only tested.
-- No route lets someone below an administrator change a type or a field, or a viewer change a record or a value. Who may add members or give them roles, and that a stranger can't read records, are only tested.
+- No route lets someone below an administrator change a type or a field, or a viewer change a record or a value. Who may add members, remove them or give them roles, which owner may shut out which, and that a stranger can't read records, are only tested.
 
 **Where the proofs stop**
 - Reading a request and writing its reply are only tested. That includes an edit's values, a formula's text, `with`, a search's parameters, and the JSON of records, `changes` and `deleted`.

@@ -3,7 +3,7 @@
 import json { Json }
 import server/account { Password }
 import server/http { Anyone, Created, NoLimit, Reply, Request, Response, SignedIn }
-import server/members
+import server/members { Member }
 import server/verbs { Verbs }
 import ./access { Administrator, Role }
 import ./paging { Page, Wanted }
@@ -26,7 +26,14 @@ pub fn add_routes(edit router: http.Router<Text>) {
 
 // server/members limits wrong guesses itself.
 fn log_in(_: Anyone<NoLimit>, request: Request) -> Response {
-  members.log_in_by_name(request, database)
+  members.log_in(request, members.login_in(request, "name"), database, (_, member) => {
+    session_reply(member)
+  })
+}
+
+// A client sees one `role` for all owners, whatever their ranks.
+fn session_reply(member: Member) -> Response {
+  Member { ..member, role: Role.of_rank(member.role).rank }.to_response()
 }
 
 fn log_out(caller: SignedIn<Text>, request: Request) -> Response {
@@ -37,7 +44,7 @@ data NewPassword is Json { old_password: Password, password: Password }
 
 fn change_password(caller: SignedIn<Text>, request: Request, new: NewPassword) -> Response {
   members.new_password(request, caller, new.old_password, new.password, database, (_, member) => {
-    member.to_response()
+    session_reply(member)
   })
 }
 
@@ -60,9 +67,7 @@ fn list_members(_: Administrator, request: Request, wanted: Wanted) -> Response 
   answer(() => {
     page = wanted.page(request, (cursor, limit) => database.members().list(cursor, limit))
     items = page.items.map(member => {
-      role =
-        Role.all.first_where(role => role.rank == member.role) else panic("every rank is a Role's")
-      MemberView { id: member.id, name: member.name, role }
+      MemberView { id: member.id, name: member.name, role: Role.of_rank(member.role) }
     })
 
     http.json_of(200, Page { items, next: page.next })

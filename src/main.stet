@@ -54,7 +54,9 @@ fn main() {
   // Check the settings first, since opening the data may upgrade it, and that can't be undone.
   http_config.validate(host)
   with saved_state.Store = database.open(store_options) {
-    members.add_admin_from_env("OWNER_NAME", "OWNER_PASSWORD", database, role: Role.owner.rank)
+    // This does nothing if the name has been used before.
+    rank = access.rank_for_new_owner(database.members().list().items)
+    members.add_admin_from_env("OWNER_NAME", "OWNER_PASSWORD", database, role: rank)
     cores.each(config.core_count(port), _ => {
       http.serve(
         host,
