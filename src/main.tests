@@ -1,9 +1,10 @@
 // These tests run the real server on a simulated network, disk and clock.
 import json
 import tasks
+import time
 import server/access_test { Customer }
 import server/request_search
-import server/scenarios { Reply, TestClient, anonymous, as_user, kill, start }
+import server/scenarios { Reply, TestClient, anonymous, as_user, checkpoint, kill, start, wait }
 import ./names { RecordId }
 
 with scenarios
@@ -476,6 +477,63 @@ test "entering the value that a field has already doesn't change who entered it"
     expect owner.get("{line}/explain/price").text_at("values.0.entered.name") == "ed"
     _ = owner.patch(line, values("'price':3"))
     expect owner.get("{line}/explain/price").text_at("values.0.entered.name") == "owner"
+  })
+}
+
+// Returns who last changed a plain value of the record at `path`, if its explanation says.
+fn changed_by(viewer: TestClient, path: Str, field: Str) -> Text? {
+  why = viewer.get("{path}/explain/{field}")
+  expect why.status() == 200
+  if why.contains("entered") { why.text_at("values.0.entered.name") } else { none }
+}
+
+test "an explanation says who cleared a value and when, until it's filled in again" {
+  with_server(() => {
+    (owner, ed) = (open_shop_with_totals(), member_in_role("ed", :editor))
+    define(owner, "order", "discount", `{"kind":"number"}`)
+    expect put_formula(owner, "order", "due", "total - discount").status() == 200
+    order = "/types/order/records/{add(owner, "order", "'discount':5")}"
+    wait(1s)
+    began = checkpoint().at
+    expect changes_in(ed.patch(order, values("'discount':null")))
+      == [`order.discount: "5" to null`, `order.due: "-5" to null`]
+    ended = checkpoint().at
+
+    why = owner.get("{order}/explain/due")
+    expect why.text_at("values.2.field") == "discount" and why.json_at("values.2.value") == "null"
+    expect why.text_at("values.2.entered.name") == "ed"
+    expect time.parse(why.text_at("values.2.entered.at")) is some(at) and began <= at.ms() <= ended
+
+    wait(1s)
+    expect changes_in(owner.patch(order, values("'discount':null"))) == []
+    expect owner.get("{order}/explain/due").body == why.body
+    kill()
+    start([])
+    expect owner.get("{order}/explain/due").body == why.body
+    _ = owner.patch(order, values("'discount':3"))
+    expect changed_by(owner, order, "discount") == "owner"
+  })
+}
+
+test "a cleared text or link names who cleared it, and is like any other blank" {
+  with_server(() => {
+    (owner, ed) = (open_shop(), member_in_role("ed", :editor))
+    define(owner, "order", "discount", `{"kind":"number"}`)
+    define(owner, "order", "remark", `{"kind":"text"}`)
+    (acme, id) = (add(owner, "customer", ""), add(owner, "order", "'discount':null"))
+    order = "/types/order/records/{id}"
+    expect changed_by(owner, order, "discount") is none
+
+    _ = owner.patch(order, values("'remark':'rush','customer':'{acme}'"))
+    _ = ed.patch(order, values("'remark':'','customer':null"))
+    for field in ["remark", "customer"] { expect changed_by(owner, order, field) == "ed" }
+    expect ids_in(search(owner, "order", "where=is_blank(remark)")) == [id]
+    expect owner.delete("/types/customer/records/{acme}").status() == 200
+
+    expect owner.delete("/types/order/fields/remark").status() == 204
+    define(owner, "order", "remark", `{"kind":"text"}`)
+    expect changed_by(owner, order, "remark") is none
+    expect changes_in(owner.delete(order)) == []
   })
 }
 
