@@ -101,10 +101,9 @@ fn check_explained(pair: Pair, sheet: Sheet, explained: Explained) -> List<Spot>
   (name, field) = explained.place.in_model()
   expect in_model(explained.value) == sheet.at(name, field)
   term = pair.model.formulas.get("{type_of(name)}.{field}") else {
-    expect if explained.value is :blank {
-      explained.origin is :left_blank
-    } else {
-      explained.origin is :entered(Entry { by: "ed", .. })
+    expect match pair.model.editors.get((name, field)) {
+      some(editor) => explained.origin is :entered(entry) and entry.by == editor
+      none => explained.origin is :left_blank
     }
 
     return []

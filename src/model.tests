@@ -180,7 +180,12 @@ pub fn Sheet.is_touched(self, before: Sheet, record: Str, term: Term) -> Bool {
   }
 }
 
-pub data Model { entered: Sheet = Sheet {}, formulas: Map<Text, Term> = Map() }
+// `editors` has whoever last changed each plain value, even to a blank.
+pub data Model {
+  entered: Sheet = Sheet {},
+  editors: Map<Spot, Text> = Map(),
+  formulas: Map<Text, Term> = Map(),
+}
 
 // The full recalculation, which starts from what was entered.
 pub fn Model.recalculated(self) -> Sheet {

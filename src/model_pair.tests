@@ -14,7 +14,7 @@ import ./state { State }
 import ./syntax { Source }
 import ./value { Kind, Value }
 
-pub data Pair { state: State, model: Model }
+pub data Pair { state: State, model: Model, saves: Int = 0 }
 
 fn kind_of(sort: Sort) -> Kind {
   match sort {
@@ -57,8 +57,10 @@ pub fn Pair.step(edit self, edit rng: Rng) -> Taken? {
   taken
 }
 
-// Creates or edits a record, setting one field or several at once.
+// Creates or edits a record, setting one field or several at once. Each save has its own editor.
 pub fn Pair.save(edit self, edit rng: Rng, name: Str) -> Outcome? {
+  @saves += 1
+  editor = "editor {@saves}"
   odds = if @model.entered.records.has(name) { pick(edit rng, [2, 6]) } else { 2 }
   @model.entered.records.add(name)
   var values = Map<Text, Value>(), has_targets = true
@@ -70,11 +72,12 @@ pub fn Pair.save(edit self, edit rng: Rng, name: Str) -> Outcome? {
       has_targets = false
     }
 
+    if @model.entered.at(name, field) != datum { @model.editors[(name, field)] = editor }
     @model.entered.set(name, field, datum)
     values[field] = from_model(datum)
   }
 
-  if has_targets { return put_values(edit @state, name, values) }
+  if has_targets { return put_values(edit @state, name, values, editor) }
   expect put_values(edit @state, name, values) fails Refusal { reason: :bad_value, .. }
   none
 }
@@ -110,6 +113,7 @@ pub fn Pair.delete(edit self, edit rng: Rng, name: Str) -> Outcome? {
 
   @model.entered.records.retain(other => not going.has(other))
   @model.entered.values.retain(((other, _), _) => not going.has(other))
+  @model.editors.retain(((other, _), _) => not going.has(other))
   deletion = records.delete(edit @state, record(name), links)
   expect deletion.deleted == going.map(gone => record(gone))
   expect @state.records.all().keys().map(((type_name, id)) => "{type_name} {id}")
@@ -151,6 +155,7 @@ pub fn Pair.delete_field(edit self, edit rng: Rng) {
 
   _ = @model.formulas.swap_remove("{id}")
   for owner in @model.entered.of_type(id.type_name) { @model.entered.set(owner, name, :blank) }
+  @model.editors.retain(((owner, field), _) => "{type_of(owner)}.{field}" != "{id}")
   schema.delete_field(edit @state, id)
   if plain_fields.get(name) is some(sort) { schema.define_plain(edit @state, id, kind_of(sort)) }
 }

@@ -10,11 +10,20 @@ const steps = 150
 
 fn compare(pair: Pair, before: Sheet, taken: Taken) {
   after = pair.model.recalculated()
-  stored = Map.of(pair.state.cells.all().to_list(), (((type_name, field, id), cell)) => {
-    (("{type_name} {id}", field), in_model(cell.value))
-  })
+  var stored = Map<Spot, Datum>(), editors = Map<Spot, Text>()
+  for ((type_name, field, id), cell) in pair.state.cells.all().to_list() {
+    spot: Spot = ("{type_name} {id}", field)
+    if cell.entry is some(entry) { editors[spot] = entry.by }
 
-  expect stored == after.values
+    // A blank is only stored to say who cleared it.
+    if cell.value is :blank {
+      expect editors.has(spot)
+    } else {
+      stored[spot] = in_model(cell.value)
+    }
+  }
+
+  expect stored == after.values and editors == pair.model.editors
 
   var expected = Map<Spot, (Datum, Datum)>()
   for (record, field) in before.values.keys() + after.values.keys() {
@@ -40,7 +49,9 @@ fn compare(pair: Pair, before: Sheet, taken: Taken) {
   expect taken.outcome.recomputed == needed
 }
 
-test "values, changes, work and refusals all match a full recalculation" (seed: u64) {
+test "values, their editors, changes, work and refusals all match a full recalculation" (
+  seed: u64,
+) {
   set_time_limit(120s)
   var rng = random.new(seed), pair = Pair()
   for _ in 0..steps {

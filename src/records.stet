@@ -22,6 +22,7 @@ pub fn create(
   claim if succeeds and is_sound(old state) { is_sound(state) }
   claim if succeeds { lists_exactly(result.changes, old state, state) }
   claim if succeeds { has_entered(old state, state, record, values) }
+  claim if succeeds { signs_changes(old state, state, entry) }
   claim if (old state).types.has(record.type_name) and may_enter(old state, record, values) {
     succeeds
   }
@@ -55,6 +56,7 @@ pub fn update(
   claim if succeeds and is_sound(old state) { is_sound(state) }
   claim if succeeds { lists_exactly(result.changes, old state, state) }
   claim if succeeds { has_entered(old state, state, record, values) }
+  claim if succeeds { signs_changes(old state, state, entry) }
   claim succeeds == ((old state).has_record(record) and may_enter(old state, record, values))
 
   spec before = state
@@ -294,6 +296,17 @@ spec fn has_entered(
       after.at(place) == value and not after.is_computed(place)
     } else {
       after.is_computed(place) or after.at(place) == before.at(place)
+    }
+  }
+}
+
+// Whether each plain value that has changed, even to a blank, now has this entry, and each of the
+// others has the one that it had.
+spec fn signs_changes(before: State, after: State, entry: Entry) -> Bool {
+  every place: Place {
+    if not after.is_computed(place) {
+      after.entry_at(place)
+        == if after.at(place) == before.at(place) { before.entry_at(place) } else { some(entry) }
     }
   }
 }

@@ -54,9 +54,14 @@ pub fn save(edit state: State, name: Str, members: Str) -> Outcome {
   put_values(edit state, name, values)
 }
 
-pub fn put_values(edit state: State, name: Str, values: Map<Text, Value>) -> Outcome {
+pub fn put_values(
+  edit state: State,
+  name: Str,
+  values: Map<Text, Value>,
+  by: Str = "ed",
+) -> Outcome {
   target = record(name)
-  entry = Entry { by: "ed", at: Moment.epoch() }
+  entry = Entry { by, at: Moment.epoch() }
   if state.records.has(target.key()) {
     records.update(edit state, target, values, entry)
   } else {

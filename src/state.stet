@@ -126,6 +126,10 @@ pub spec fn State.at(self, place: Place) -> Value {
   @cells.row((place.record.type_name, place.field, place.record.id))?.value else :blank
 }
 
+pub spec fn State.entry_at(self, place: Place) -> Entry? {
+  @cells.row((place.record.type_name, place.field, place.record.id))?.entry
+}
+
 pub fn State.value(self, record: RecordId, field: Str) -> Value {
   claim result == @at(Place { record, field })
 
