@@ -19,6 +19,7 @@ None.
 13. If a record that stays links to one that would go, as a shipment might to one of an order's lines, the deletion gets 409 `in_use`, and nothing is deleted.
 14. A list goes on from where I asked, or is refused. It never silently starts again or ignores a parameter.
 15. A new owner can shut out any earlier one, and only a later owner can shut them out.
+16. An explanation names whoever last changed a plain value, even to a blank.
 
 ## Other rules
 - Every member may read every record. Nobody signs up by themselves, and what a removed member entered stays.
@@ -36,7 +37,7 @@ None.
 - Empty text is blank, and text functions treat a blank as empty. Text is compared exactly and ordered by code point, and `length` counts code points.
 - An error spreads to whatever reads it, apart from `if_error`. A rollup with an error in any record that it includes is that error, taken from the lowest id. `if`, `and`, `or` and `coalesce` ignore an operand that they don't need.
 - A sum or a count of no records is 0. `add_months` ends on the month's last day if the day doesn't exist.
-- A new record's changes go from null, and a deleted record's go to null. Entering the value that a field already has changes nothing, not even who entered it.
+- A new record's changes go from null, and a deleted record's go to null. Entering the value that a field already has changes nothing, not even who entered it, and neither does sending null for a blank.
 - Of two edits to the same field, the later one wins.
 - An edit that reaches too far, by the limits in README.md, is refused whole. Nothing is recalculated in the background.
 - A retry needn't repeat a large list of changes. A repeat of a write whose reply was over 1 MiB, or over 2,000 bytes once memory is half full, gets 409 `already_done`, and not the list of changes.

@@ -49,7 +49,7 @@ The roles are viewer, editor and administrator, and each may do all that the ear
 | `GET /types/TYPE/records`, `GET /types/TYPE/records/ID` | viewer | Records, with plain and computed `values` |
 | `GET /types/TYPE/search` | viewer | Finds, sorts and totals records. See Searching |
 | `GET /types/TYPE/records/ID/explain/FIELD` | viewer | How the value was reached |
-| `POST /types/TYPE/records`, `PATCH /types/TYPE/records/ID` | editor | Takes `values`. Fields that are left out stay as they are, and null clears one |
+| `POST /types/TYPE/records`, `PATCH /types/TYPE/records/ID` | editor | Takes `values`. Fields that are left out stay as they are, and null clears one, as does empty text in a text field |
 | `DELETE /types/TYPE/records/ID` | editor | Refused while another record links to it, unless `?with=` deletes that too. See Deleting |
 | `POST /types`, `DELETE /types/TYPE` | administrator | The first takes `name`. A type can't be deleted while it has records or another type uses it |
 | `PUT /types/TYPE/fields/FIELD` | administrator | Takes `kind` (`number`, `text`, `date`, `boolean` or `link`), with `to` for a link or `formula` for a computed field. It can replace a formula, and returns how many values `changed` |
@@ -59,7 +59,7 @@ The roles are viewer, editor and administrator, and each may do all that the ear
 
 - **Values.** A number is sent back as a string, such as `"19.99"`, and may be sent in as either. A date is `"2027-01-31"`, a link is a record's id, a blank is null, and an error is `{"error":"division_by_zero"}`. The other errors are `number_too_large`, `not_a_whole_number`, `no_such_date` and `text_too_long`.
 - **An edit** returns its record's `id`, the `changes` (each with `type`, `id`, `field`, `was` and `now`), and how many values were `recomputed`.
-- **An explanation** has `values`: the one you asked about, and then each one behind it. A computed one has its `formula` and `steps`, and a plain one says who `entered` it. After about 2,000 items or 1 MB of text it stops, with `is_complete` false. Then ask about a value that's missing, or pass a value's `next_step` as `?from_step=`.
+- **An explanation** has `values`: the one you asked about, and then each one behind it. A computed one has its `formula` and `steps`, and a plain one has `entered`, which says who last changed it and when, even if they cleared it. There's no `entered` if it was never filled in, or was cleared before this service kept track of that. After about 2,000 items or 1 MB of text it stops, with `is_complete` false. Then ask about a value that's missing, or pass a value's `next_step` as `?from_step=`.
 - **A list** has `items` and `next`, and takes `?limit=` and `?from=NEXT`. A `next` stays good after edits, deletions and restarts. Any other parameter gets 400 `bad_request`, and so does a `from` that's neither empty nor a `next` of that list.
 - **A refusal** has an `error` and a `message`. A bad formula also has a `position`, and a loop has `loop`. A list, a search or a deletion names its bad parameter in `field`.
 - A write that repeats an `Idempotency-Key` header isn't done twice.

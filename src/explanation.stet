@@ -13,6 +13,7 @@ pub data Step { record: RecordId, text: Text, value: Value, reads: List<Place> }
 // the first that was left out, counting from 0.
 pub data Working { formula: Text, steps: List<Step>, next_step: Size? }
 
+// A plain value that was cleared is `entered`. It's `left_blank` if nobody has filled it in.
 pub type Origin = entered(Entry) | left_blank | computed(Working)
 
 pub data Explained { place: Place, value: Value, origin: Origin }

@@ -30,6 +30,8 @@ pub fn recalculate(
     state.is_computed(place) or state.at(place) == (old state).at(place)
   }
 
+  claim keeps_entries(old state, state)
+
   // If each value that isn't due was right before the edits, then none is stale afterward.
   spec was_fresh = is_well_formed(old state)
     and every place: Place { is_due(due, place) or follows_from(old state, before, place) }
@@ -49,7 +51,7 @@ pub fn recalculate(
   // A field's inputs are all final when its turn comes, so no value is worked out twice.
   var outcome = Outcome { changes: edits, recomputed: 0 }
   for done, field in fields {
-    invariant state.differs_only_in_values(old state)
+    invariant state.differs_only_in_values(old state) and keeps_entries(old state, state)
     invariant lists_exactly(outcome.changes, before, state)
     invariant every place: Place {
       state.at(place) == (old state).at(place)
@@ -117,6 +119,12 @@ pub fn recalculate(
   outcome
 }
 
+spec fn keeps_entries(before: State, after: State) -> Bool {
+  every place: Place {
+    after.is_computed(place) or after.entry_at(place) == before.entry_at(place)
+  }
+}
+
 spec fn is_due(due: Map<FieldId, List<Text>>, place: Place) -> Bool {
   due.get(place.field_id()) is some(ids) and ids.has(place.record.id)
 }
@@ -137,6 +145,8 @@ fn recompute(edit state: State, field: FieldId, expr: Expr, ids: [Text]) -> Outc
       or (place.field_id() == field and state.has_record(place.record) and ids.has(place.record.id))
   }
 
+  claim if state.formula_of(field) is not none { keeps_entries(old state, state) }
+
   spec is_ready = is_well_formed(old state)
     and (old state).formula_of(field)?.parsed() == expr
     and not (old state).reads(field, field)
@@ -151,6 +161,7 @@ fn recompute(edit state: State, field: FieldId, expr: Expr, ids: [Text]) -> Outc
 
   var outcome = Outcome { changes: [], recomputed: 0 }
   for done, id in ids {
+    invariant if state.formula_of(field) is not none { keeps_entries(old state, state) }
     invariant if is_ready { state.values_belong() }
     invariant if is_ready {
       every place: Place {

@@ -208,6 +208,8 @@ fn erase(edit state: State, record: RecordId) -> List<Change> {
 
     if state.set_cell(record, field.name, Cell { value: :blank }) is some(change) {
       changes.push(change)
+    } else {
+      state.cells.remove((record.type_name, field.name, record.id))  // It may say who cleared it.
     }
   }
 
@@ -245,6 +247,7 @@ fn enter(
   }
 
   claim if succeeds and state.has_record(record) { has_entered(old state, state, record, values) }
+  claim if succeeds { signs_changes(old state, state, entry) }
   claim state.differs_only_in_values(old state)
   claim if (old state).values_belong() and state.has_record(record) { state.values_belong() }
 
@@ -259,6 +262,8 @@ fn enter(
         state.at(place) == (old state).at(place)
       }
     }
+
+    invariant signs_changes(old state, state, entry)
 
     field = state.fields.get((record.type_name, name)) else panic("a value was read for its field")
     if not value.fits(field.kind) { panic("a value was read as its field's kind") }

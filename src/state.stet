@@ -52,10 +52,11 @@ pub spec fn target_of(fields: Fields, field: FieldId) -> AnyName? {
   if fields.row((field.type_name, field.name))?.kind is some(:link(target)) { target } else { none }
 }
 
-// The value of one field of one record. A blank one isn't stored, and a computed one has no entry.
+// The value of one field of one record. A computed one has no entry, and a blank one is only stored
+// if it has an entry, which says who cleared it.
 pub data Cell { value: Value, entry: Entry? = none }
 
-// Which member typed a value, and when.
+// Which member typed or cleared a value, and when.
 pub data Entry { by: Text, at: Moment }
 
 pub type CellKey = (Text, Text, Text)  // the type, the field and the record's id
@@ -226,6 +227,11 @@ pub fn State.set_cell(edit self, record: RecordId, field: Str, take cell: Cell) 
   spec place = Place { record, field }
   claim @at(place) == old cell.value and @differs_only_in_values(old self)
   claim every other: Place { other == place or @at(other) == (old self).at(other) }
+  claim @entry_at(place) == if result is none { (old self).entry_at(place) } else { old cell.entry }
+  claim every other: Place {
+    other == place or @entry_at(other) == (old self).entry_at(other)
+  }
+
   claim match result {
     some(change) => change.place() == place
       and change.was == (old self).at(place)
@@ -238,7 +244,12 @@ pub fn State.set_cell(edit self, record: RecordId, field: Str, take cell: Cell) 
   if was == cell.value { return none }
   change = Change { record, field, was, now: cell.value }
   key: CellKey = (record.type_name, field, record.id)
-  if cell.value is :blank { @cells.remove(key) } else { @cells.put(key, cell) }
+  if cell.value is :blank and cell.entry is none {
+    @cells.remove(key)
+  } else {
+    @cells.put(key, cell)
+  }
+
   change
 }
 
@@ -323,7 +334,7 @@ fn guard_values(before: State, after: State, edit tx: Tx) {
   tx.guard_rule("a formula reads only fields that exist", inputs_exist)
 }
 
-// A blank isn't stored, so it has no entry to show that somebody typed it. Instead, each computed
+// A cell that's removed leaves no entry to show that somebody cleared it. Instead, each computed
 // value that has gone is worked out again, unless its record or its field went too.
 fn cleared_values_are_blank(before: State, after: State) -> Bool {
   var cleared = Map<FieldId, List<RecordId>>()
