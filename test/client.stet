@@ -6,6 +6,7 @@ import web
 
 data Login is Json { name: Text, password: Text }
 data Session is Json { token: Text }
+data Refusal is Json { error: Text, message: Text }
 pub data Change is Json { field: Text }
 pub data Edited is Json { id: Text, changes: List<Change>, recomputed: Int }
 
@@ -40,6 +41,19 @@ pub fn log_in() -> web.Client {
 pub fn send<T: Json + Owned>(api: web.Client, method: Literal, path: Url, body: Str) -> T {
   response = api.request(path, web.Request { method, body: :json(body) })
   json.decode<T>(response.body)
+}
+
+// Returns the response, even if it's a refusal.
+pub fn try_send(api: web.Client, method: Literal, path: Url, body: Str) -> web.Response {
+  :response(response) = api.send(path, web.Request { method, body: :json(body) })
+    else panic("the server didn't answer")
+  response
+}
+
+// Returns a line such as "404 not_found: there's no such record".
+pub fn refusal_in(response: web.Response) -> Text {
+  refusal = json.decode<Refusal>(response.body)
+  "{response.status} {refusal.error}: {refusal.message}"
 }
 
 pub fn define(api: web.Client, type_name: Str, field: Str, definition: Str) {
