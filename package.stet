@@ -8,5 +8,7 @@ limits src/main.stet
   may edit ($DATA or data) including $MORE_DATA
   // A value that's set anywhere else wouldn't be followed by a recalculation.
   only src/records, src/recalculation may use src/state.State.set_cell
+  // A write that's made anywhere else wouldn't say why it was cancelled.
+  only src/saving may use saved_state.Database.write
   // A change that skipped the proof could leave a value stale.
   nobody may use saved_state.Tx.skip_proof

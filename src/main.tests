@@ -4,7 +4,9 @@ import tasks
 import time
 import server/access_test { Customer }
 import server/request_search
-import server/scenarios { Reply, TestClient, anonymous, as_user, checkpoint, kill, start, wait }
+import server/scenarios {
+  Reply, TestClient, anonymous, as_user, checkpoint, kill, set_disk_fault, start, wait,
+}
 import ./names { RecordId }
 
 with scenarios
@@ -622,6 +624,19 @@ test "whatever fails while editors work at once, totals are right and a retry co
     }
 
     expect spent(owner, ann) == "0" and spent(owner, bo) == "6"
+  })
+}
+
+test "a write that the disk stops isn't told that it kept others waiting" {
+  with_server(() => {
+    owner = open_shop()
+    is_full = each(false, true)
+    set_disk_fault(if is_full { :full } else { :error })
+    for _ in 0..2 {
+      refused = owner.post("/types/line/records", values(""))
+      expect refused.status() == if is_full { 507 } else { 503 }
+      expect not refused.contains("waiting")
+    }
   })
 }
 

@@ -45,8 +45,8 @@ pub fn send<T: Json + Owned>(api: web.Client, method: Literal, path: Url, body: 
 
 // Returns the response, even if it's a refusal.
 pub fn try_send(api: web.Client, method: Literal, path: Url, body: Str) -> web.Response {
-  :response(response) = api.send(path, web.Request { method, body: :json(body) })
-    else panic("the server didn't answer")
+  :response(response) =
+    api.send(path, web.Request { method, body: :json(body) }) else panic("the server didn't answer")
   response
 }
 
