@@ -123,7 +123,7 @@ If a record that would stay links to any that would go, nothing is deleted, and 
 ## Sizes
 A number has up to 18 digits before the point and 12 after it. Text has up to 10,000 bytes, and a formula 2,000, with brackets about 70 deep. There may be 200 types, with 200 fields each. A request's URL and headers may take 64 KB together.
 
-An edit is saved in one change with all that follows from it, and other writes wait for it. A rollup that's affected reads all of its records again, which took 0.1 s for 100,000. An edit that changed 100,000 values took about 1 s, and one that changed 900,000 took 9 s. One that needs over 60 s, 1 GiB of memory or 256 MiB of writes is refused whole. So is one that keeps another write, or a login, waiting for 10 s. All the data is held in memory.
+An edit is saved in one change with all that follows from it, and other writes wait for it. A rollup that's affected reads all of its records again, which took 0.1 s for 100,000. An edit that changed 100,000 values took about 1 s, and one that changed 900,000 took 9 s. One that needs over 60 s, 1 GiB of memory or 256 MiB of writes is refused whole. So is one that keeps another write, or a login, waiting for 10 s. That one gets 503 with a message that says so, and may be tried again when things are quiet. All the data is held in memory.
 
 Deleting an order with its 100,000 lines, of four values each, took 5 to 8 s, and the reply was 49 MB. Each field that links to lines adds about 0.2 s. It has an edit's limits: lines of 10 values took 13 s, and lines of 24 were refused for memory.
 
@@ -171,4 +171,4 @@ A search saves nothing and keeps no edit waiting. Like an explanation, it's stop
 - That a search's page is cut to size, and that a record which keeps matching and keeps its sort value comes exactly once over a whole run of pages. Random searches are compared with the model, with edits between their pages. A search's times, and that it keeps no edit waiting, were only measured by hand.
 - That a list goes on from its `next`, and refuses any other `from` and any parameter that it doesn't have.
 - The parser, the type checker, each function, and reading and writing numbers as text. Every operation is compared with the model on ordinary, extreme, blank and error values.
-- Crashes, disk faults, retries and editors who work at once, in simulation, and editing and deleting an order of 100,000 lines on the built server.
+- Crashes, disk faults, retries and editors who work at once, in simulation, and on the built server, editing and deleting an order of 100,000 lines, and an edit that keeps a login waiting.

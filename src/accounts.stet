@@ -8,6 +8,7 @@ import server/verbs { Verbs }
 import ./access { Administrator, Role }
 import ./paging { Page, Wanted }
 import ./refusal { answer }
+import ./saving
 import ./state { database }
 
 pub fn add_routes(edit router: http.Router<Text>) {
@@ -56,7 +57,7 @@ data MemberView is Json { id: Text, name: Text, role: Role }
 
 fn add_member(caller: Administrator, request: Request, new: NewMember) -> Response {
   hash = members.hash_password(new.password, database)
-  database.write(request, caller, (_, tx) => {
+  saving.write(request, caller, (_, tx) => {
     member = members.add_account(edit tx, new.name, hash, database)
     members.set_role(edit tx, member.id, new.role.rank, members.as_staff(caller), database)
     Created(MemberView { id: member.id, name: member.name, role: new.role }).respond()
@@ -75,7 +76,7 @@ fn list_members(_: Administrator, request: Request, wanted: Wanted) -> Response 
 }
 
 fn set_role(caller: Administrator, request: Request, id: Str, new: NewRole) -> Response {
-  database.write(request, caller, (_, tx) => {
+  saving.write(request, caller, (_, tx) => {
     members.set_role(edit tx, id, new.role.rank, members.as_staff(caller), database)
     http.empty(204)
   })
@@ -83,7 +84,7 @@ fn set_role(caller: Administrator, request: Request, id: Str, new: NewRole) -> R
 
 // What they entered stays, since it's the team's.
 fn remove_member(caller: Administrator, request: Request, id: Str) -> Response {
-  database.write(request, caller, (_, tx) => {
+  saving.write(request, caller, (_, tx) => {
     members.remove_account(edit tx, id, members.as_staff(caller), database)
     http.empty(204)
   })

@@ -10,6 +10,7 @@ import ./paging { Page, Wanted }
 import ./recalculation { Outcome }
 import ./records
 import ./refusal { Refusal, answer, answer_edit, bad_parameter }
+import ./saving
 import ./schema
 import ./state { database, Change, Entry, State }
 import ./value { Kind, Value }
@@ -97,7 +98,7 @@ fn Edited.of(record: RecordId, outcome: Outcome) -> Edited {
 fn entry_for(tx: Tx) -> Entry { Entry { by: tx.user_id, at: tx.now } }
 
 fn create(editor: Editor, request: Request, type_name: Str, sent: Sent) -> Response {
-  database.write(request, editor.caller, (saved, tx) => answer_edit(edit saved, state => {
+  saving.write(request, editor.caller, (saved, tx) => answer_edit(edit saved, state => {
     access.permit(tx, :editor)
     record = RecordId { type_name, id: tx.new_id() }
     values = sent.read(state, type_name)
@@ -107,7 +108,7 @@ fn create(editor: Editor, request: Request, type_name: Str, sent: Sent) -> Respo
 
 fn update(editor: Editor, request: Request, type_name: Str, id: Str, sent: Sent) -> Response {
   record = RecordId { type_name, id }
-  database.write(request, editor.caller, (saved, tx) => answer_edit(edit saved, state => {
+  saving.write(request, editor.caller, (saved, tx) => answer_edit(edit saved, state => {
     access.permit(tx, :editor)
     values = sent.read(state, type_name)
     http.json_of(200, Edited.of(record, records.update(edit state, record, values, entry_for(tx))))
@@ -151,7 +152,7 @@ data Deleted is Json { edited: format.Flat<Edited>, deleted: List<RecordIdView>?
 
 fn delete(editor: Editor, request: Request, type_name: Str, id: Str, along: Along) -> Response {
   record = RecordId { type_name, id }
-  database.write(request, editor.caller, (saved, tx) => answer_edit(edit saved, state => {
+  saving.write(request, editor.caller, (saved, tx) => answer_edit(edit saved, state => {
     access.permit(tx, :editor)
     records.check_exists(state, record)  // A 404 comes before any fault in `with`.
     deletion = records.delete(edit state, record, along.read(state, type_name))

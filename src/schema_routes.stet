@@ -6,6 +6,7 @@ import ./access { Administrator }
 import ./names { FieldId, Name }
 import ./paging { Page, Wanted }
 import ./refusal { Refusal, answer, answer_edit }
+import ./saving
 import ./schema
 import ./state { database, Field, State }
 import ./syntax { Source }
@@ -74,7 +75,7 @@ fn show_type(_: SignedIn<Text>, request: Request, type_name: Str) -> Response {
 data NewType is Json { name: Name }
 
 fn add_type(caller: Administrator, request: Request, new: NewType) -> Response {
-  database.write(request, caller, (saved, tx) => answer_edit(edit saved, state => {
+  saving.write(request, caller, (saved, tx) => answer_edit(edit saved, state => {
     access.permit(tx, :administrator)
     schema.add_type(edit state, new.name)
     Created(TypeView.of(state, new.name)).respond()
@@ -91,7 +92,7 @@ fn define_field(
   field: Str,
   definition: Definition,
 ) -> Response {
-  database.write(request, caller, (saved, tx) => answer_edit(edit saved, state => {
+  saving.write(request, caller, (saved, tx) => answer_edit(edit saved, state => {
     access.permit(tx, :administrator)
     name = Name.of(field) else fail Refusal(:bad_definition, "a formula couldn't spell that name")
     (id, kind) = (FieldId { type_name, name }, definition.field_kind())
@@ -106,7 +107,7 @@ fn define_field(
 }
 
 fn delete_field(caller: Administrator, request: Request, type_name: Str, field: Str) -> Response {
-  database.write(request, caller, (saved, tx) => answer_edit(edit saved, state => {
+  saving.write(request, caller, (saved, tx) => answer_edit(edit saved, state => {
     access.permit(tx, :administrator)
     schema.delete_field(edit state, FieldId { type_name, name: field })
     http.empty(204)
@@ -114,7 +115,7 @@ fn delete_field(caller: Administrator, request: Request, type_name: Str, field: 
 }
 
 fn delete_type(caller: Administrator, request: Request, type_name: Str) -> Response {
-  database.write(request, caller, (saved, tx) => answer_edit(edit saved, state => {
+  saving.write(request, caller, (saved, tx) => answer_edit(edit saved, state => {
     access.permit(tx, :administrator)
     schema.delete_type(edit state, type_name)
     http.empty(204)

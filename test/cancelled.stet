@@ -41,7 +41,7 @@ fn main() {
     }
 
     took = Clock.monotonic() - began
-    wanted = max(notes * 15_000 / took.ms(), notes * 3 / 2)
+    wanted = max(notes * 18_000 / took.ms(), notes * 3 / 2)
     _ = api.request(field, web.Request { method: "DELETE" })
   }
 
