@@ -10,8 +10,6 @@ data Refusal is Json { error: Text, message: Text }
 pub data Change is Json { field: Text }
 pub data Edited is Json { id: Text, changes: List<Change>, recomputed: Int }
 
-const owner = Login { name: "owner", password: "a long password" }
-
 // Starts the server, and waits until it says that it's ready.
 pub fn start() -> exec.Child {
   program = settings.program("PROGRAM") else panic("PROGRAM isn't set")
@@ -30,10 +28,11 @@ pub fn start() -> exec.Child {
   server
 }
 
-pub fn log_in() -> web.Client {
+pub fn log_in(name: Str = "owner") -> web.Client {
   url = settings.url("URL") else panic("URL isn't set")
   var api = web.Client { site: web.site(url), timeout: 60s }
-  token = api.post_json<Session>("/login", json.encode(owner)).token
+  login = Login { name, password: "a long password" }
+  token = api.post_json<Session>("/login", json.encode(login)).token
   api.auth = web.bearer_from_secret(copy token, url)
   api
 }
