@@ -640,6 +640,22 @@ test "a write that the disk stops isn't told that it kept others waiting" {
   })
 }
 
+test "a 429 for guessing passwords doesn't give the limit on idempotency keys" {
+  set_time_limit(120s)
+  with_server(() => {
+    replies = tasks.map_index(60, i => {
+      guesser = anonymous().with_header("idempotency-key", "guess-{i}")
+      guesser.post("/login", `{"name":"owner","password":"a wrong guess"}`)
+    })
+
+    refused = replies.filter(reply => reply.end is :status(429))
+    expect not refused.is_empty()
+    for reply in refused {
+      expect reply.text_at("error") == "too_many" and not reply.contains("keys")
+    }
+  })
+}
+
 // Job 0 moves the order to `buyer`, and each of the others adds a line that's worth 3.
 fn work_on_order(editor: TestClient, job: Int, order: Str, buyer: Str) -> Reply {
   client = editor.with_header("idempotency-key", "job-{job}")

@@ -6,6 +6,7 @@ import web
 import ./client { log_in, refusal_in, send, start, try_send }
 
 data Found is Json { count: Int }
+data Member is Json { id: Text }
 
 const writers = 40
 const max_keys = 100_000
@@ -24,12 +25,31 @@ fn check_lines(api: web.Client, expected: Int) {
   if count != expected { panic("the number of lines is wrong") }
 }
 
+fn check_refused(api: web.Client, method: Literal, path: Url, body: Str = `{}`) {
+  if refusal_in(try_send(api, method, path, body)) != too_many {
+    panic("a route's refusal doesn't give the limit")
+  }
+}
+
+fn check_every_write(api: web.Client) {
+  check_refused(api, "PATCH", "/types/line/records/x", `{"values":{}}`)
+  check_refused(api, "DELETE", "/types/line/records/x")
+  check_refused(api, "POST", "/types", `{"name":"order"}`)
+  check_refused(api, "DELETE", "/types/line")
+  check_refused(api, "PUT", "/types/line/fields/qty", `{"kind":"number"}`)
+  check_refused(api, "DELETE", "/types/line/fields/qty")
+  check_refused(api, "POST", "/members", `{"name":"vi","password":"my own words","role":"viewer"}`)
+  check_refused(api, "PUT", "/members/x/role", `{"role":"viewer"}`)
+  check_refused(api, "DELETE", "/members/x")
+  if not try_send(api, "POST", "/logout", `{}`).ok() { panic("logging out uses no key") }
+}
+
 fn main() {
   server = start()
   owner = log_in()
   _ = send<json.Tree>(owner, "POST", "/types", `{"name":"line"}`)
   member = `{"name":"ed","password":"a long password","role":"editor"}`
-  _ = send<json.Tree>(owner, "POST", "/members", member)
+  ed_id = send<Member>(owner, "POST", "/members", member).id
   ed = log_in("ed")
 
   first = add_line(with_key(ed, 0))
@@ -50,5 +70,8 @@ fn main() {
   if not add_line(ed).ok() { panic("a write with no key was refused") }
   if not add_line(with_key(owner, max_keys)).ok() { panic("another member's key was refused") }
   check_lines(ed, max_keys + 2)
+
+  _ = try_send(owner, "PUT", "/members/{ed_id}/role", `{"role":"administrator"}`)
+  check_every_write(with_key(ed, max_keys))
   if exec.stop(server, :term, 10s) is not :exited(0) { panic("the server didn't stop cleanly") }
 }
