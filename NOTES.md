@@ -40,6 +40,7 @@ None.
 - A new record's changes go from null, and a deleted record's go to null. Entering the value that a field already has changes nothing, not even who entered it, and neither does sending null for a blank.
 - Of two edits to the same field, the later one wins.
 - An edit that reaches too far, by the limits in README.md, is refused whole. Nothing is recalculated in the background.
+- An edit that's cancelled for keeping others waiting, and a write past the limit on idempotency keys, each get a `message` of their own. No other refusal gets either.
 - A retry needn't repeat a large list of changes. A repeat of a write whose reply was over 1 MiB, or over 2,000 bytes once memory is half full, gets 409 `already_done`, and not the list of changes.
 - Links among the records that are deleted together don't stop the deletion. A record that links to itself by one of the links in `with` is listed once, first.
 - A `with` has no spaces, even after a comma. A record that doesn't exist gets 404 whatever `with` names. A deletion ignores any other parameter.

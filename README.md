@@ -62,7 +62,7 @@ The roles are viewer, editor and administrator, and each may do all that the ear
 - **An explanation** has `values`: the one you asked about, and then each one behind it. A computed one has its `formula` and `steps`, and a plain one has `entered`, which says who last changed it and when, even if they cleared it. There's no `entered` if it was never filled in, or was cleared before this service kept track of that. After about 2,000 items or 1 MB of text it stops, with `is_complete` false. Then ask about a value that's missing, or pass a value's `next_step` as `?from_step=`.
 - **A list** has `items` and `next`, and takes `?limit=` and `?from=NEXT`. A `next` stays good after edits, deletions and restarts. Any other parameter gets 400 `bad_request`, and so does a `from` that's neither empty nor a `next` of that list.
 - **A refusal** has an `error` and a `message`. A bad formula also has a `position`, and a loop has `loop`. A list, a search or a deletion names its bad parameter in `field`.
-- A write that repeats an `Idempotency-Key` header isn't done twice.
+- A write that repeats an `Idempotency-Key` header isn't done twice. A member may use 100,000 keys in a day. After that, a write with a new key gets 429 `too_many` and saves nothing, until some of their keys are a day old. Repeats, and writes with no key, still work.
 
 ## Formulas
 | | |
@@ -171,4 +171,4 @@ A search saves nothing and keeps no edit waiting. Like an explanation, it's stop
 - That a search's page is cut to size, and that a record which keeps matching and keeps its sort value comes exactly once over a whole run of pages. Random searches are compared with the model, with edits between their pages. A search's times, and that it keeps no edit waiting, were only measured by hand.
 - That a list goes on from its `next`, and refuses any other `from` and any parameter that it doesn't have.
 - The parser, the type checker, each function, and reading and writing numbers as text. Every operation is compared with the model on ordinary, extreme, blank and error values.
-- Crashes, disk faults, retries and editors who work at once, in simulation, and on the built server, editing and deleting an order of 100,000 lines, and an edit that keeps a login waiting.
+- Crashes, disk faults, retries and editors who work at once, in simulation, and on the built server, editing and deleting an order of 100,000 lines, an edit that keeps a login waiting, and a member who uses up their keys.

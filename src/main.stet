@@ -13,6 +13,7 @@ import ./access { Role }
 import ./accounts
 import ./explanation_routes
 import ./record_routes
+import ./saving
 import ./schema_routes
 import ./search_routes
 import ./state { database }
@@ -22,7 +23,11 @@ import ./state { database }
 // So do a search, and an explanation, whose last page takes as long as its value did. `cpu` only
 // limits each stretch of work, and `time_limit` is what ends a long one.
 const recalculating = http.Options { cpu: 20s, time_limit: 60s, memory: 1 << 30, max_body: 4 << 20 }
-const store_options = saved_state.Options { max_change_bytes: 256 << 20 }
+
+const store_options = saved_state.Options {
+  max_change_bytes: 256 << 20,
+  max_idempotency_keys_per_caller: saving.max_keys,
+}
 
 fn add_routes(edit router: http.Router<Text>) {
   accounts.add_routes(edit router)

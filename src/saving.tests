@@ -5,5 +5,5 @@ test "a write that's stopped for another reason isn't told that it kept others w
     error.stopped("it was interrupted, so it wasn't saved"),
   )
 
-  expect explain_if_cancelled(failure).client_message() is none
+  expect explain(failure).client_message() is none
 }
