@@ -208,8 +208,6 @@ fn erase(edit state: State, record: RecordId) -> List<Change> {
 
     if state.set_cell(record, field.name, Cell { value: :blank }) is some(change) {
       changes.push(change)
-    } else {
-      state.cells.remove((record.type_name, field.name, record.id))  // It may say who cleared it.
     }
   }
 

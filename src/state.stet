@@ -222,12 +222,16 @@ pub spec fn State.differs_only_in_values(self, before: State) -> Bool {
     and identical(@records, before.records)
 }
 
-// Does nothing, and returns none, if the cell has that value already.
+// Returns none if the cell has that value already. It then keeps its entry too, except that a blank
+// with no entry always removes the cell.
 pub fn State.set_cell(edit self, record: RecordId, field: Str, take cell: Cell) -> Change? {
   spec place = Place { record, field }
   claim @at(place) == old cell.value and @differs_only_in_values(old self)
   claim every other: Place { other == place or @at(other) == (old self).at(other) }
-  claim @entry_at(place) == if result is none { (old self).entry_at(place) } else { old cell.entry }
+  claim if old cell.entry is not none {
+    @entry_at(place) == if result is none { (old self).entry_at(place) } else { old cell.entry }
+  }
+
   claim every other: Place {
     other == place or @entry_at(other) == (old self).entry_at(other)
   }
@@ -240,16 +244,17 @@ pub fn State.set_cell(edit self, record: RecordId, field: Str, take cell: Cell) 
     none => @at(place) == (old self).at(place)
   }
 
-  was = @value(record, field)
-  if was == cell.value { return none }
-  change = Change { record, field, was, now: cell.value }
   key: CellKey = (record.type_name, field, record.id)
-  if cell.value is :blank and cell.entry is none {
-    @cells.remove(key)
-  } else {
-    @cells.put(key, cell)
+  stored = @cells.get(key)
+  was = stored?.value else :blank
+  is_empty = cell.value is :blank and cell.entry is none
+  if was == cell.value {
+    if is_empty and stored is not none { @cells.remove(key) }
+    return none
   }
 
+  change = Change { record, field, was, now: cell.value }
+  if is_empty { @cells.remove(key) } else { @cells.put(key, cell) }
   change
 }
 
