@@ -123,7 +123,7 @@ If a record that would stay links to any that would go, nothing is deleted, and 
 ## Sizes
 A number has up to 18 digits before the point and 12 after it. Text has up to 10,000 bytes, and a formula 2,000, with brackets about 70 deep. There may be 200 types, with 200 fields each. A request's URL and headers may take 64 KB together.
 
-An edit is saved in one change with all that follows from it, and other writes wait for it. A rollup that's affected reads all of its records again, which took 0.1 s for 100,000. An edit that changed 100,000 values took about 1 s, and one that changed 900,000 took 9 s. One that needs over 60 s, 1 GiB of memory or 256 MiB of writes is refused whole. So is one that keeps another write, or a login, waiting for 10 s. That one gets 503 with a message that says so, and may be tried again when things are quiet. All the data is held in memory.
+An edit is saved in one change with all that follows from it, and other writes wait for it. A rollup that's affected reads all of its records again, which took 0.1 s for 100,000. An edit that changed 100,000 values took about 1 s, and one that changed 900,000 took 9 s. One that needs over 60 s, 1 GiB of memory or 256 MiB of writes is refused whole. So is one that keeps another write, or a login, waiting for 10 s. That one gets 503 with a message that says so, and may be tried again when things are quiet. All the data is held in memory, where a cleared value still takes room, to say who cleared it.
 
 Deleting an order with its 100,000 lines, of four values each, took 5 to 8 s, and the reply was 49 MB. Each field that links to lines adds about 0.2 s. It has an edit's limits: lines of 10 values took 13 s, and lines of 24 were refused for memory.
 
@@ -141,6 +141,7 @@ A search saves nothing and keeps no edit waiting. Like an explanation, it's stop
 **Proved**
 - **No value is stale.** After a write by any route, each computed value is what its formula gives from the values that are stored, which is what a full recalculation would give. That covers edits, moves, deletions and new formulas.
 - **An edit lists exactly what changed:** each value that's different, once, with what it was and is. It sets the plain values that it was given, and no others. It never sets or clears a computed value directly.
+- An edit saves who made it, and when, with each plain value that it changes, even to a blank. Every other plain value keeps who last changed it. That it's given the right member and time, that an explanation shows them, and that deletions and new formulas leave them alone, are only tested.
 - **A deletion removes just the records that were asked for:** the record, and those that link directly to it by a link in `with`. Every other record keeps its plain values. `deleted` names each record that went, once, and no other, in the order under Deleting.
 - A deletion is only refused as `in_use` if a record that would stay links to one that would go. That no link is left leading to a deleted record isn't proved, but is checked on every write.
 - Defining a field or a formula, or adding or deleting a type, changes no value that an editor entered. Deleting a field changes only its own.
@@ -165,7 +166,7 @@ A search saves nothing and keeps no edit waiting. Like an explanation, it's stop
 **Checked on every write,** which saves nothing if one fails: a value is of its field's kind, a link leads to a record, a formula's fields exist, a field keeps its kind and stays plain or computed, and nobody types over a computed value or clears one.
 
 **Only tested**
-- That an edit recomputes only as many values as depend on it, that a formula with no loop or mistake is accepted, and that an accepted one never meets a value of the wrong kind. Random edits, moves, deletions and formulas are compared with a separate, slow model, which also checks the values, the changes and the loops. It draws every kind of field, function and rollup, with two links from each type to each type.
+- That an edit recomputes only as many values as depend on it, that a formula with no loop or mistake is accepted, and that an accepted one never meets a value of the wrong kind. Random edits, moves, deletions and formulas are compared with a separate, slow model, which also checks the values, who last changed them, the changes and the loops. It draws every kind of field, function and rollup, with two links from each type to each type.
 - That an explanation's steps are the model's and end in the stored value, and that it lists just the values that were read. A formula that's only a constant has no steps.
 - That an explanation stays within its size, and that its first page only works with the values that it shows. A later page also works out the steps that it skips.
 - That a search's page is cut to size, and that a record which keeps matching and keeps its sort value comes exactly once over a whole run of pages. Random searches are compared with the model, with edits between their pages. A search's times, and that it keeps no edit waiting, were only measured by hand.

@@ -39,3 +39,6 @@ None of these breaks a stated rule, but each could hurt a user. The five above a
 3. **How should an owner be replaced?** Starting with another `OWNER_NAME` made a second owner, who got 403 on removing or demoting the first. The first can't remove or demote themselves either. So an owner who leaves, or whose password is stolen, can't be shut out by anyone else.
 4. **Should an explanation say who cleared a value?** After a line's number was set to null, its explanation had no `entered`, just like one that was never filled in. A cleared discount can blank an order's total, and a viewer can't then tell who did it, or when.
 5. **Should long texts count against a deletion?** This adds to question 2 above. An order of 100,000 lines was deleted when each had a text of 3,000 bytes. With texts of 8,000 characters, and four values a line, it got 413 `over_memory`. README.md's Sizes gives a deletion's room only in values.
+
+### What the owner decided
+Questions 1 to 4 of this review, and question 3 of the first, were faults, and README.md says what the service does now. The limits that they met stay. The other questions are settled as the service stands, and the first review's question 5 is now rule 13 in NOTES.md.
