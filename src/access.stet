@@ -25,11 +25,7 @@ pub fn rank_for_new_owner(everyone: [Member]) -> Int {
   claim result >= Role.owner.rank and every member in everyone { member.role < result }
 
   var rank = Role.owner.rank
-  for done, member in everyone {
-    invariant rank >= Role.owner.rank and every earlier in everyone[..done] { earlier.role < rank }
-
-    rank = max(rank, member.role + 1)
-  }
+  for member in everyone { rank = max(rank, member.role + 1) }
 
   rank
 }

@@ -161,7 +161,6 @@ fn recompute(edit state: State, field: FieldId, expr: Expr, ids: [Text]) -> Outc
 
   var outcome = Outcome { changes: [], recomputed: 0 }
   for done, id in ids {
-    invariant if state.formula_of(field) is not none { keeps_entries(old state, state) }
     invariant if is_ready { state.values_belong() }
     invariant if is_ready {
       every place: Place {

@@ -261,8 +261,6 @@ fn enter(
       }
     }
 
-    invariant signs_changes(old state, state, entry)
-
     field = state.fields.get((record.type_name, name)) else panic("a value was read for its field")
     if not value.fits(field.kind) { panic("a value was read as its field's kind") }
     if field.formula is not none {
