@@ -750,7 +750,7 @@ test "a record whose `where` is an error doesn't match, and is counted as undeci
 fn fault_in(reply: Reply) -> Text {
   expect reply.status() == 400
   fault = "{reply.text_at("error")} in {reply.text_at("field")}"
-  if reply.contains("position") { "{fault} at {reply.int_at("position")}" } else { fault }
+  if reply.body.contains(`"position":`) { "{fault} at {reply.int_at("position")}" } else { fault }
 }
 
 test "a search that's refused names the parameter, even if there are no records" {
@@ -1031,7 +1031,7 @@ test "every list refuses every parameter but `limit` and `from`" (drawn: List<Te
   set_time_limit(120s)
   with_server(() => {
     owner = open_shop()
-    for name in drawn.first_items(5) + ["", "From", "from ", "limit[]"] {
+    for name in drawn.first_items(5) + ["", "From", "from ", "limit[]", "position"] {
       if name[..] is "limit" | "from" { continue }
       sent = name.percent_encode()
       for list in lists {
