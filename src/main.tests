@@ -5,22 +5,16 @@ import time
 import server/access_test { Customer }
 import server/request_search
 import server/scenarios {
-  Reply, TestClient, anonymous, as_user, checkpoint, kill, set_disk_fault, start, wait,
+  Reply, TestClient, anonymous, checkpoint, kill, set_disk_fault, start, wait,
 }
 import ./names { RecordId }
+import ./scenes/client {
+  add, add_member, changes_in, define, fault_in, ids_in, log_in, member_in_role, owner_settings,
+  put_formula, restart_with_owner, search, try_login, values, with_server,
+}
+import ./scenes/samples { open_shop, open_shop_with_totals }
 
 with scenarios
-
-fn with_server(scene: fn()) {
-  scenarios.run(main, settings: ["OWNER_NAME=owner", "OWNER_PASSWORD=owner password"], scene)
-}
-
-fn try_login(name: Str) -> Reply {
-  login = json.object().put("name", name).put("password", "{name} password").finish()
-  anonymous().post("/login", login)
-}
-
-fn log_in(name: Str) -> TestClient { as_user(name).with_login(try_login(name)) }
 
 test "a type needs a new, well-formed name, and outlasts a crash" {
   with_server(() => {
@@ -33,17 +27,6 @@ test "a type needs a new, well-formed name, and outlasts a crash" {
     start([])
     expect owner.post("/types", `{"name":"order"}`).status() == 409
   })
-}
-
-// Has the owner add a member, and returns their id.
-fn add_member(name: Str, role: Role) -> Text {
-  member = json.object().put("name", name).put("password", "{name} password").put("role", role.name)
-  log_in("owner").post("/members", member.finish()).text_at("id")
-}
-
-fn member_in_role(name: Str, role: Role) -> TestClient {
-  _ = add_member(name, role)
-  log_in(name)
 }
 
 test "administrators hand out roles, and only the owner can remove an administrator" {
@@ -65,15 +48,6 @@ test "administrators hand out roles, and only the owner can remove an administra
     expect log_in("owner").delete("/members/{ada_id}").status() == 204
     expect ada.get("/members").status() == 401
   })
-}
-
-fn owner_settings(name: Str) -> List<Text> {
-  ["OWNER_NAME={name}", "OWNER_PASSWORD={name} password"]
-}
-
-fn restart_with_owner(name: Str) {
-  kill()
-  start(owner_settings(name))
 }
 
 // Earlier versions saved every owner with the rank 3.
@@ -261,40 +235,6 @@ test "an administrator defines fields, which a viewer can list" {
   })
 }
 
-fn define(admin: TestClient, type_name: Str, field: Str, definition: Str) {
-  expect admin.put("/types/{type_name}/fields/{field}", definition).status() == 200
-}
-
-// Defines customers, their orders and the orders' lines, and returns the owner.
-fn open_shop() -> TestClient {
-  owner = log_in("owner")
-  for name in ["customer", "order", "line"] { _ = owner.post("/types", `{"name":"` + name + `"}`) }
-  define(owner, "customer", "name", `{"kind":"text"}`)
-  define(owner, "order", "customer", `{"kind":"link","to":"customer"}`)
-  define(owner, "order", "placed", `{"kind":"date"}`)
-  define(owner, "order", "paid", `{"kind":"boolean"}`)
-  define(owner, "line", "order", `{"kind":"link","to":"order"}`)
-  define(owner, "line", "price", `{"kind":"number"}`)
-  define(owner, "line", "quantity", `{"kind":"number"}`)
-  owner
-}
-
-// `members` is JSON without its braces, and with ' for each ".
-fn values(members: Str) -> Text { `{"values":{` + members.replace("'", "\"") + `}}` }
-
-// Returns the new record's id.
-fn add(editor: TestClient, type_name: Str, members: Str) -> Text {
-  editor.post("/types/{type_name}/records", values(members)).text_at("id")
-}
-
-// Returns a line such as `line.price: "1" to "2"` for each change.
-fn changes_in(reply: Reply) -> List<Text> {
-  List.filled_by(Size(reply.int_at("changes.size")), i => {
-    field = "{reply.text_at("changes.{i}.type")}.{reply.text_at("changes.{i}.field")}"
-    "{field}: {reply.json_at("changes.{i}.was")} to {reply.json_at("changes.{i}.now")}"
-  })
-}
-
 test "an editor changes plain values and is told which changed, and a viewer only reads" {
   with_server(() => {
     _ = open_shop()
@@ -350,21 +290,6 @@ test "a record can't be deleted while another links to it" {
     expect owner.delete("/types/line/records/{line}").status() == 200
     expect owner.delete("/types/order/records/{order}").status() == 200
   })
-}
-
-fn put_formula(admin: TestClient, type_name: Str, field: Str, source: Str) -> Reply {
-  definition = json.object().put("kind", "number").put("formula", source).finish()
-  admin.put("/types/{type_name}/fields/{field}", definition)
-}
-
-// Like `open_shop`, with each line's amount, each order's total and each customer's spending.
-fn open_shop_with_totals() -> TestClient {
-  owner = open_shop()
-  expect put_formula(owner, "line", "amount", "price * quantity").status() == 200
-  expect put_formula(owner, "order", "total", "sum(line.order, amount)").status() == 200
-  expect put_formula(owner, "customer", "spent", "sum(order.customer where paid, total)").status()
-    == 200
-  owner
 }
 
 test "totals follow an edit, a move and a deletion" {
@@ -699,21 +624,7 @@ fn five_orders() -> Orders {
   Orders { owner, viewer: member_in_role("vi", :viewer), ids }
 }
 
-// `query` is written without its escapes, as in "where=not paid&limit=2".
-fn search(viewer: TestClient, type_name: Str, query: Str) -> Reply {
-  escaped = query.split('&').map(pair => match pair.cut('=') {
-    (name, some(value)) => "{name}={value.percent_encode()}"
-    else => "{pair}"
-  })
-
-  viewer.get("/types/{type_name}/search?{escaped.join("&")}")
-}
-
 fn Orders.search(self, type_name: Str, query: Str) -> Reply { search(@viewer, type_name, query) }
-
-fn ids_in(page: Reply) -> List<Text> {
-  List.filled_by(Size(page.int_at("items.size")), i => page.text_at("items.{i}.id"))
-}
 
 // Returns the page's records, as in "B C".
 fn Orders.names_in(self, page: Reply) -> Text {
@@ -744,13 +655,6 @@ test "a record whose `where` is an error doesn't match, and is counted as undeci
     expect shop.names_in(found) == "D"
     expect found.json_at("count") == "1" and found.json_at("undecided") == "1"
   })
-}
-
-// Returns what a 400 says, as in "bad_request in limit" or "bad_formula in sum at 8".
-fn fault_in(reply: Reply) -> Text {
-  expect reply.status() == 400
-  fault = "{reply.text_at("error")} in {reply.text_at("field")}"
-  if reply.body.contains(`"position":`) { "{fault} at {reply.int_at("position")}" } else { fault }
 }
 
 test "a search that's refused names the parameter, even if there are no records" {
