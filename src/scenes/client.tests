@@ -1,6 +1,6 @@
 // How a scene starts the real server, on a simulated network, disk and clock, and talks to it.
 import json
-import server/scenarios { Reply, TestClient, anonymous, as_user, kill, start }
+import server/scenarios { Reply, TestClient, anonymous, as_user }
 import ../access { Role }
 import ../main
 
@@ -11,11 +11,6 @@ pub fn owner_settings(name: Str) -> List<Text> {
 
 pub fn with_server(scene: fn()) {
   scenarios.run(main.main, settings: owner_settings("owner"), scene)
-}
-
-pub fn restart_with_owner(name: Str) {
-  kill()
-  start(owner_settings(name))
 }
 
 pub fn try_login(name: Str) -> Reply {
