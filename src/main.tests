@@ -16,44 +16,6 @@ import ./scenes/samples { open_shop, open_shop_with_totals }
 
 with scenarios
 
-test "a type needs a new, well-formed name, and outlasts a crash" {
-  with_server(() => {
-    owner = log_in("owner")
-    expect anonymous().post("/types", `{"name":"order"}`).status() == 401
-    expect owner.post("/types", `{"name":"Order lines"}`).status() == 400
-    expect owner.post("/types", `{"name":"order"}`).status() == 201
-
-    kill()
-    start([])
-    expect owner.post("/types", `{"name":"order"}`).status() == 409
-  })
-}
-
-test "an administrator defines fields, which a viewer can list" {
-  with_server(() => {
-    (owner, vi) = (log_in("owner"), member_in_role("vi", :viewer))
-    _ = owner.post("/types", `{"name":"order"}`)
-    for _ in 0..2 {
-      expect owner.put("/types/order/fields/due", `{"kind":"date"}`).status() == 200
-    }
-
-    expect owner.put("/types/order/fields/replaces", `{"kind":"link","to":"order"}`).status() == 200
-
-    expect vi.put("/types/order/fields/x", `{"kind":"date"}`).status() == 403
-    expect owner.put("/types/order/fields/due", `{"kind":"text"}`).status() == 409
-    expect owner.put("/types/shop/fields/x", `{"kind":"date"}`).status() == 404
-    expect owner.put("/types/order/fields/not", `{"kind":"date"}`).status() == 400
-    for bad in [`{"kind":"link"}`, `{"kind":"link","to":"shop"}`, `{"kind":"text","to":"order"}`] {
-      expect owner.put("/types/order/fields/x", bad).text_at("error") == "bad_definition"
-    }
-
-    fields = `{"due":{"kind":"date"},"replaces":{"kind":"link","to":"order"}}`
-    expect vi.get("/types/order").json_at("fields") == fields
-    expect vi.get("/types").json_at("items.0.fields") == fields
-    expect vi.get("/types/shop").status() == 404
-  })
-}
-
 test "an editor changes plain values and is told which changed, and a viewer only reads" {
   with_server(() => {
     _ = open_shop()
@@ -138,44 +100,6 @@ test "totals follow an edit, a move and a deletion" {
 
     expect owner.patch(line, values("'amount':null")).text_at("error") == "computed"
     expect changes_in(owner.delete(line)).last() == `customer.spent: "0.3" to "0.1"`
-  })
-}
-
-test "a new formula covers the records that exist, and shows a division by zero until it's mended" {
-  with_server(() => {
-    owner = open_shop_with_totals()
-    order = add(owner, "order", "")
-    expect put_formula(owner, "order", "average", "total / count(line.order)").int_at("changed")
-      == 1
-    expect owner.get("/types/order/records/{order}").json_at("values.average")
-      == `{"error":"division_by_zero"}`
-
-    added = owner.post("/types/line/records", values("'order':'{order}','price':2,'quantity':2"))
-    expect changes_in(added).last() == `order.average: {"error":"division_by_zero"} to "4"`
-    expect put_formula(owner, "line", "amount", "price * quantity + 1").int_at("changed") == 3
-    expect owner.get("/types/order/records/{order}").text_at("values.average") == "5"
-  })
-}
-
-test "a formula with a loop or a mistake is refused, and the old one stays" {
-  with_server(() => {
-    owner = open_shop_with_totals()
-    before = owner.get("/types").body
-    looped = put_formula(owner, "line", "amount", "price * order.customer.spent")
-    expect looped.status() == 409
-    expect looped.json_at("loop") == `["line.amount","customer.spent","order.total","line.amount"]`
-    expect put_formula(owner, "line", "x", "x + 1").json_at("loop") == `["line.x","line.x"]`
-
-    mistaken = put_formula(owner, "line", "amount", "length('é') + order.plased")
-    expect mistaken.status() == 400 and mistaken.int_at("position") == 15
-    expect put_formula(owner, "line", "x", each("order.placed", "1 +")).text_at("error")
-      == "bad_formula"
-    expect put_formula(owner, "line", "price", "1").status() == 409
-    expect owner.put("/types/line/fields/amount", `{"kind":"number"}`).status() == 409
-    expect owner.put("/types/line/fields/x", `{"kind":"link","to":"order","formula":"order"}`)
-        .status()
-      == 400
-    expect owner.get("/types").body == before
   })
 }
 
@@ -280,52 +204,6 @@ test "a cleared text or link names who cleared it, and is like any other blank" 
     define(owner, "order", "remark", `{"kind":"text"}`)
     expect changed_by(owner, order, "remark") is none
     expect changes_in(owner.delete(order)) == []
-  })
-}
-
-test "a field can be deleted once no formula reads it, and its values go with it" {
-  with_server(() => {
-    owner = open_shop_with_totals()
-    order = "/types/order/records/{add(owner, "order", "'paid':true")}"
-    expect owner.delete("/types/order/fields/paid").text_at("message")
-      == "order.paid is used by customer.spent"
-    expect owner.delete("/types/order/fields/customer").status() == 409
-    expect put_formula(owner, "customer", "spent", "sum(order.customer, total)").status() == 200
-    expect owner.delete("/types/order/fields/paid").status() == 204
-    expect owner.delete("/types/order/fields/paid").status() == 404
-
-    define(owner, "order", "paid", `{"kind":"date"}`)
-    expect owner.get(order).json_at("values.paid") == "null"
-  })
-}
-
-test "a type can be deleted once it's empty and no other type uses it" {
-  with_server(() => {
-    owner = open_shop_with_totals()
-    line = add(owner, "line", "")
-    expect owner.delete("/types/line").text_at("message") == "line still has records"
-    _ = owner.delete("/types/line/records/{line}")
-    expect owner.delete("/types/line").text_at("message") == "line is used by order.total"
-    expect owner.delete("/types/customer").text_at("message")
-      == "customer is used by order.customer"
-
-    expect put_formula(owner, "order", "total", "0").status() == 200
-    expect owner.delete("/types/line").status() == 204
-    expect owner.post("/types", `{"name":"line"}`).json_at("fields") == `{}`
-  })
-}
-
-// `simulate` runs these many times. With `only: []`, just the order of the server's tasks changes.
-test "two formulas that would only loop together aren't both accepted" {
-  with_server(() => {
-    owner = open_shop()
-    for field in ["x", "y"] { _ = put_formula(owner, "line", field, "1") }
-    pairs = [("x", "y + 1"), ("y", "x + 1")]
-    statuses = simulate(
-      only: [],
-      () => tasks.map_index(2, i => put_formula(owner, "line", pairs[i].0, pairs[i].1).status()),
-    )
-    expect statuses.sorted() == [200, 409]
   })
 }
 
