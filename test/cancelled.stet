@@ -1,10 +1,9 @@
 // Has a login wait for a long edit on the built server. A scene can't, since its work takes no
 // time.
-import exec
 import json { Json }
 import tasks
 import web
-import ./client { add, define, log_in, refusal_in, send, start, try_send }
+import ./client { add, add_types, define, log_in, refusal_in, start, stop, try_send }
 
 data Type is Json { fields: Map<Text, json.Tree> }
 
@@ -13,7 +12,7 @@ const field: Url = "/types/note/fields/size"
 fn main() {
   server = start()
   api = log_in()
-  _ = send<json.Tree>(api, "POST", "/types", `{"name":"note"}`)
+  add_types(api, ["note"])
   define(api, "note", "words", `{"kind":"text"}`)
   formula = "0" + "+length(upper(lower(upper(words))))".repeat(50)
   slow = json.object().put("kind", "number").put("formula", formula).finish()
@@ -47,7 +46,7 @@ fn main() {
 
   if api.get_json<Type>("/types/note").fields.has("size") { panic("the edit was saved") }
   if not try_send(api, "PUT", field, slow).ok() { panic("the edit should work by itself") }
-  if exec.stop(server, :term, 10s) is not :exited(0) { panic("the server didn't stop cleanly") }
+  stop(server)
 }
 
 fn check_refusal(response: web.Response) {

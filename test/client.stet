@@ -7,6 +7,8 @@ import web
 data Login is Json { name: Text, password: Text }
 data Session is Json { token: Text }
 data Refusal is Json { error: Text, message: Text }
+data Record is Json { values: Map<Text, Text> }
+pub data Item is Json { id: Text }
 pub data Change is Json { field: Text }
 pub data Edited is Json { id: Text, changes: List<Change>, recomputed: Int }
 
@@ -26,6 +28,10 @@ pub fn start() -> exec.Child {
   :started(server) = exec.start(program, options) else panic("the server didn't start")
   if Exec.stream(server, :output)?.next() is none { panic("the server didn't start") }
   server
+}
+
+pub fn stop(take server: exec.Child) {
+  if exec.stop(server, :term, 10s) is not :exited(0) { panic("the server didn't stop cleanly") }
 }
 
 pub fn log_in(name: Str = "owner") -> web.Client {
@@ -55,6 +61,12 @@ pub fn refusal_in(response: web.Response) -> Text {
   "{response.status} {refusal.error}: {refusal.message}"
 }
 
+pub fn add_types(api: web.Client, names: [Str]) {
+  for name in names {
+    _ = send<json.Tree>(api, "POST", "/types", json.object().put("name", name).finish())
+  }
+}
+
 pub fn define(api: web.Client, type_name: Str, field: Str, definition: Str) {
   _ = send<json.Tree>(api, "PUT", "/types/{type_name}/fields/{field}", definition)
 }
@@ -66,4 +78,8 @@ pub fn add(api: web.Client, type_name: Str, take values: json.Writer) -> Text {
     "/types/{type_name}/records",
     json.object().object("values", values).finish(),
   ).id
+}
+
+pub fn value_of(api: web.Client, type_name: Str, id: Str, field: Str) -> Text {
+  api.get_json<Record>("/types/{type_name}/records/{id}").values[field]
 }

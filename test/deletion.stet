@@ -1,12 +1,9 @@
 // Deletes an order of 100,000 lines on the built server, in one request.
-import exec
 import json { Json }
 import tasks
 import web
-import ./client { add, define, log_in, send, start }
+import ./client { Item, add, add_types, define, log_in, start, stop, value_of }
 
-data Record is Json { values: Map<Text, Text> }
-data Item is Json { id: Text }
 data Deleted is Json { deleted: List<Item> }
 
 const editors = 40
@@ -17,8 +14,8 @@ fn add_line(api: web.Client, order: Str, qty: Int, product: Str) {
 }
 
 fn check_totals(api: web.Client, ann: Str, spend: Str, pen: Str, sold: Str) {
-  if api.get_json<Record>("/types/customer/records/{ann}").values["spend"] != spend
-      or api.get_json<Record>("/types/product/records/{pen}").values["sold"] != sold {
+  if value_of(api, "customer", ann, "spend") != spend
+      or value_of(api, "product", pen, "sold") != sold {
     panic("a total is wrong")
   }
 }
@@ -26,10 +23,7 @@ fn check_totals(api: web.Client, ann: Str, spend: Str, pen: Str, sold: Str) {
 fn main() {
   server = start()
   api = log_in()
-  for name in ["customer", "order", "line", "product"] {
-    _ = send<json.Tree>(api, "POST", "/types", json.object().put("name", name).finish())
-  }
-
+  add_types(api, ["customer", "order", "line", "product"])
   define(api, "product", "price", `{"kind":"number"}`)
   define(api, "order", "customer", `{"kind":"link","to":"customer"}`)
   define(api, "line", "order", `{"kind":"link","to":"order"}`)
@@ -58,5 +52,5 @@ fn main() {
   if ids.size != lines + 1 or Set.of(ids).size != ids.size { panic("each record is listed once") }
   if ids[0] != large or not ids[1..].is_sorted() { panic("the deleted records are out of order") }
   check_totals(api, ann, "18", pen, "4")
-  if exec.stop(server, :term, 10s) is not :exited(0) { panic("the server didn't stop cleanly") }
+  stop(server)
 }

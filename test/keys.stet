@@ -1,12 +1,10 @@
 // Uses up an editor's idempotency keys on the built server.
-import exec
 import json { Json }
 import tasks
 import web
-import ./client { log_in, refusal_in, send, start, try_send }
+import ./client { Item, add_types, log_in, refusal_in, send, start, stop, try_send }
 
 data Found is Json { count: Int }
-data Member is Json { id: Text }
 
 const writers = 40
 const max_keys = 100_000
@@ -47,9 +45,9 @@ fn check_every_write(api: web.Client) {
 fn main() {
   server = start()
   owner = log_in()
-  _ = send<json.Tree>(owner, "POST", "/types", `{"name":"line"}`)
+  add_types(owner, ["line"])
   member = `{"name":"ed","password":"a long password","role":"editor"}`
-  ed_id = send<Member>(owner, "POST", "/members", member).id
+  ed_id = send<Item>(owner, "POST", "/members", member).id
   ed = log_in("ed")
 
   first = add_line(with_key(ed, 0))
@@ -73,5 +71,5 @@ fn main() {
 
   _ = try_send(owner, "PUT", "/members/{ed_id}/role", `{"role":"administrator"}`)
   check_every_write(with_key(ed, max_keys))
-  if exec.stop(server, :term, 10s) is not :exited(0) { panic("the server didn't stop cleanly") }
+  stop(server)
 }

@@ -3,19 +3,16 @@ import exec
 import json { Json }
 import tasks
 import web
-import ./client { Edited, add, define, log_in, send, start }
+import ./client { Edited, Item, add, add_types, define, log_in, send, start, stop, value_of }
 
-data Record is Json { values: Map<Text, Text> }
 data Explanation is Json { is_complete: Bool }
-data Item is Json { id: Text }
 data Found is Json { items: List<Item>, next: Text?, count: Int, sum: Text }
 
 const editors = 40
 const lines = 100_000
 
 fn check_total(api: web.Client, order: Str, expected: Str) {
-  total = api.get_json<Record>("/types/order/records/{order}").values["total"]
-  if total != expected { panic("the order's total is wrong") }
+  if value_of(api, "order", order, "total") != expected { panic("the order's total is wrong") }
 }
 
 // Every line has the same amount, so the second page has to go on from the first by id.
@@ -37,10 +34,7 @@ fn check_search(api: web.Client, order: Str) {
 fn main() {
   var server = start()
   api = log_in()
-  for name in ["order", "line", "product"] {
-    _ = send<json.Tree>(api, "POST", "/types", json.object().put("name", name).finish())
-  }
-
+  add_types(api, ["order", "line", "product"])
   define(api, "product", "price", `{"kind":"number"}`)
   define(api, "line", "order", `{"kind":"link","to":"order"}`)
   define(api, "line", "product", `{"kind":"link","to":"product"}`)
@@ -77,5 +71,5 @@ fn main() {
   server = start()
   check_total(api, order, "21000")
   check_search(api, order)
-  if exec.stop(server, :term, 10s) is not :exited(0) { panic("the server didn't stop cleanly") }
+  stop(server)
 }
