@@ -58,8 +58,8 @@ pub fn search(viewer: TestClient, type_name: Str, query: Str) -> Reply {
   viewer.get("/types/{type_name}/search?{escaped.join("&")}")
 }
 
-pub fn ids_in(page: Reply) -> List<Text> {
-  List.filled_by(Size(page.int_at("items.size")), i => page.text_at("items.{i}.id"))
+pub fn ids_in(reply: Reply, list: Str = "items") -> List<Text> {
+  List.filled_by(Size(reply.int_at("{list}.size")), i => reply.text_at("{list}.{i}.id"))
 }
 
 // Returns a line such as `line.price: "1" to "2"` for each change.

@@ -1,80 +1,55 @@
 // Deleting records, alone and along with those that link to them.
 import tasks
-import server/scenarios { Reply, TestClient, kill, start }
-import ../names { RecordId }
-import ./client {
-  add, changes_in, define, fault_in, member_in_role, put_formula, values, with_server,
-}
-import ./samples { open_shop, open_shop_with_totals }
+import server/scenarios { Reply, kill, start }
+import ./client { add, changes_in, define, fault_in, put_formula, values, with_server }
+import ./samples { Shop, open_shop, open_shop_with_totals }
 
 with scenarios
 
-// `records` has each record by its name, such as "Ann" or "A1".
-data Stationer { owner: TestClient, editor: TestClient, records: Map<Text, RecordId> = Map() }
-
 // Ann has the orders A, B and C. A has the lines A1 and A2, and B has the line B1 and the note N.
-fn open_stationer() -> Stationer {
+fn open_stationer() -> Shop {
   owner = open_shop()
   for name in ["product", "note"] { _ = owner.post("/types", `{"name":"` + name + `"}`) }
   define(owner, "product", "price", `{"kind":"number"}`)
   define(owner, "line", "product", `{"kind":"link","to":"product"}`)
-  define(owner, "line", "qty", `{"kind":"number"}`)
   for link in ["order", "see_also"] { define(owner, "note", link, `{"kind":"link","to":"order"}`) }
-  expect put_formula(owner, "line", "amount", "qty * product.price").status() == 200
+  expect put_formula(owner, "line", "amount", "quantity * product.price").status() == 200
   expect put_formula(owner, "order", "total", "sum(line.order, amount)").status() == 200
   expect put_formula(owner, "customer", "spend", "sum(order.customer, total)").status() == 200
-  expect put_formula(owner, "product", "sold", "sum(line.product, qty)").status() == 200
+  expect put_formula(owner, "product", "sold", "sum(line.product, quantity)").status() == 200
 
-  var shop = Stationer { owner, editor: member_in_role("ed", :editor) }
+  var shop = Shop(owner)
   shop.add("Pen", "product", "'price':2")
   shop.add("Ink", "product", "'price':5")
   shop.add("Ann", "customer", "")
   for name in ["A", "B", "C"] { shop.add(name, "order", "'customer':'{shop.id("Ann")}'") }
   shop.add("N", "note", "'order':'{shop.id("B")}','see_also':'{shop.id("B")}'")
-  for (name, qty, product) in [("A1", 3, "Pen"), ("A2", 2, "Ink"), ("B1", 1, "Pen")] {
+  for (name, quantity, product) in [("A1", 3, "Pen"), ("A2", 2, "Ink"), ("B1", 1, "Pen")] {
     links = "'order':'{shop.id(name[..1])}','product':'{shop.id(product)}'"
-    shop.add(name, "line", "{links},'qty':{qty}")
+    shop.add(name, "line", "{links},'quantity':{quantity}")
   }
 
   shop
 }
 
-fn Stationer.add(edit self, name: Str, type_name: Str, members: Str) {
-  @records[name] = RecordId { type_name, id: add(@editor, type_name, members) }
-}
-
-fn Stationer.id(self, name: Str) -> Text { @records[name].id }
-
-fn Stationer.path(self, name: Str) -> Text {
-  "/types/{@records[name].type_name}/records/{@id(name)}"
-}
-
-fn Stationer.link(self, name: Str, field: Str, to: Str) -> Reply {
-  @editor.patch(@path(name), values("'{field}':'{@id(to)}'"))
-}
-
-fn Stationer.delete(self, name: Str, links: Str) -> Reply {
-  @editor.delete("{@path(name)}?with={links}")
-}
-
-// Returns the reply's `deleted`, as in "A A1 A2".
-fn Stationer.deleted_in(self, reply: Reply) -> Text {
+// Returns the names in a deletion's `deleted`, each of which has to come with its type.
+fn Shop.deleted_in(self, reply: Reply) -> Text {
   expect reply.status() == 200
-  List
-    .filled_by(Size(reply.int_at("deleted.size")), i => {
-      (type_name, id) = (reply.text_at("deleted.{i}.type"), reply.text_at("deleted.{i}.id"))
-      @records.keys().filter(name => @records[name] == RecordId { type_name, id })[0]
-    })
-    .join(" ")
+  names = @names_in(reply, "deleted")
+  for i, name in names.words().list() {
+    expect reply.text_at("deleted.{i}.type") == @records[name].type_name
+  }
+
+  names
 }
 
 // Returns the records that get 404, in the order of their names.
-fn Stationer.missing(self) -> Text {
+fn Shop.missing(self) -> Text {
   @records.keys().filter(name => @editor.get(@path(name)).status() == 404).sorted().join(" ")
 }
 
 // Returns Ann's `spend`, and then Pen's and Ink's `sold`.
-fn Stationer.totals(self) -> Text {
+fn Shop.totals(self) -> Text {
   [("Ann", "spend"), ("Pen", "sold"), ("Ink", "sold")]
     .map(((name, field)) => @editor.get(@path(name)).text_at("values.{field}"))
     .join(" ")
@@ -166,7 +141,7 @@ test "a bad `with`, a viewer or a missing record deletes nothing" {
     refused: List<Text> = [
       "",
       "line",
-      "line.qty",
+      "line.quantity",
       "line.product",
       "nothing.order",
       "line.order,",
@@ -187,7 +162,7 @@ test "a bad `with`, a viewer or a missing record deletes nothing" {
     }
 
     expect fault_in(shop.editor.delete("{shop.path("C")}?with")) == "bad_request in with"
-    expect member_in_role("vi", :viewer).delete("{shop.path("A")}?with=line.order").status() == 403
+    expect shop.viewer.delete("{shop.path("A")}?with=line.order").status() == 403
     for path in ["order/records/{shop.id("Ann")}", "shop/records/{shop.id("A")}"] {
       expect shop.editor.delete("/types/{path}?with=line.order").status() == 404
     }

@@ -1,6 +1,7 @@
 // The types and records that scenes start from.
-import server/scenarios { TestClient }
-import ./client { define, log_in, put_formula }
+import server/scenarios { Reply, TestClient }
+import ../names { RecordId }
+import ./client { add, define, ids_in, log_in, member_in_role, put_formula, search, values }
 
 // Defines customers, their orders and the orders' lines, and returns the owner.
 pub fn open_shop() -> TestClient {
@@ -24,4 +25,41 @@ pub fn open_shop_with_totals() -> TestClient {
   expect put_formula(owner, "customer", "spent", "sum(order.customer where paid, total)").status()
     == 200
   owner
+}
+
+// A shop whose records a scene calls by names of its own, such as "Ann" or "A1".
+pub data Shop {
+  owner: TestClient,
+  editor: TestClient,
+  viewer: TestClient,
+  records: Map<Text, RecordId> = Map(),
+}
+
+pub fn Shop.new(take owner: TestClient) -> Shop {
+  Shop { owner, editor: member_in_role("ed", :editor), viewer: member_in_role("vi", :viewer) }
+}
+
+pub fn Shop.add(edit self, name: Str, type_name: Str, members: Str) {
+  @records[name] = RecordId { type_name, id: add(@editor, type_name, members) }
+}
+
+pub fn Shop.id(self, name: Str) -> Text { @records[name].id }
+
+pub fn Shop.path(self, name: Str) -> Text {
+  "/types/{@records[name].type_name}/records/{@id(name)}"
+}
+
+pub fn Shop.link(self, name: Str, field: Str, to: Str) -> Reply {
+  @editor.patch(@path(name), values("'{field}':'{@id(to)}'"))
+}
+
+pub fn Shop.delete(self, name: Str, links: Str) -> Reply {
+  @editor.delete("{@path(name)}?with={links}")
+}
+
+pub fn Shop.search(self, type_name: Str, query: Str) -> Reply { search(@viewer, type_name, query) }
+
+// Returns the records in one of the reply's lists, as in "A A1 A2".
+pub fn Shop.names_in(self, reply: Reply, list: Str = "items") -> Text {
+  ids_in(reply, list).map(id => @records.keys().filter(name => @id(name) == id)[0]).join(" ")
 }

@@ -1,24 +1,20 @@
 // Finding, sorting and totalling records, a page at a time.
 import tasks
-import server/scenarios { Reply, TestClient, anonymous, kill, start }
-import ./client {
-  add, define, fault_in, ids_in, member_in_role, put_formula, search, values, with_server,
-}
-import ./samples { open_shop, open_shop_with_totals }
+import server/scenarios { Reply, anonymous, kill, start }
+import ./client { add, define, fault_in, ids_in, put_formula, search, with_server }
+import ./samples { Shop, open_shop, open_shop_with_totals }
 
 with scenarios
 
-// `ids` has each customer's name, each order's letter and each line's amount.
-data Orders { owner: TestClient, viewer: TestClient, ids: Map<Text, Text> }
-
-fn five_orders() -> Orders {
+// Ann and Bob have the orders A to D, and E is nobody's. Each line is named by its amount.
+fn five_orders() -> Shop {
   owner = open_shop()
   define(owner, "order", "guests", `{"kind":"number"}`)
   define(owner, "line", "amount", `{"kind":"number"}`)
   expect put_formula(owner, "order", "total", "sum(line.order, amount)").status() == 200
-  var ids = Map<Text, Text>()
-  for name in ["Ann", "Bob"] { ids[name] = add(owner, "customer", "'name':'{name}'") }
-  (ann, bob) = ("'customer':'{ids["Ann"]}'", "'customer':'{ids["Bob"]}'")
+  var shop = Shop(owner)
+  for name in ["Ann", "Bob"] { shop.add(name, "customer", "'name':'{name}'") }
+  (ann, bob) = ("'customer':'{shop.id("Ann")}'", "'customer':'{shop.id("Bob")}'")
   orders = [
     ("A", "{ann},'paid':true,'placed':'2027-01-05','guests':2", "0.1 0.2"),
     ("B", "{bob},'paid':false,'placed':'2026-12-31','guests':0", "100"),
@@ -28,25 +24,13 @@ fn five_orders() -> Orders {
   ]
 
   for (letter, members, amounts) in orders {
-    ids[letter] = add(owner, "order", members)
+    shop.add(letter, "order", members)
     for amount in amounts.words() {
-      ids[amount] = add(owner, "line", "'order':'{ids[letter]}','amount':{amount}")
+      shop.add(amount, "line", "'order':'{shop.id(letter)}','amount':{amount}")
     }
   }
 
-  Orders { owner, viewer: member_in_role("vi", :viewer), ids }
-}
-
-fn Orders.search(self, type_name: Str, query: Str) -> Reply { search(@viewer, type_name, query) }
-
-// Returns the page's records, as in "B C".
-fn Orders.names_in(self, page: Reply) -> Text {
-  ids_in(page).flat_map(id => @ids.keys().filter(name => @ids[name] == id)).join(" ")
-}
-
-fn Orders.move_line(self, amount: Str, to: Str) {
-  line = "/types/line/records/{@ids[amount]}"
-  expect @owner.patch(line, values("'order':'{@ids[to]}'")).status() == 200
+  shop
 }
 
 fn sort_values(page: Reply) -> Text {
@@ -159,9 +143,7 @@ test "a search goes on from where it ended, after that record is deleted and the
     (shop, query) = (five_orders(), "sort=total&limit=2")
     first = shop.search("order", query)
     expect shop.names_in(first) == "E A"
-    for (type_name, name) in [("line", "0.1"), ("line", "0.2"), ("order", "A")] {
-      expect shop.owner.delete("/types/{type_name}/records/{shop.ids[name]}").status() == 200
-    }
+    for name in ["0.1", "0.2", "A"] { expect shop.owner.delete(shop.path(name)).status() == 200 }
 
     kill()
     start([])
@@ -212,32 +194,31 @@ test "a search with the longest formulas pages through the longest texts" {
 test "a search keeps the records that a link, or a path of links, leads from" {
   with_server(() => {
     shop = five_orders()
-    expect shop.names_in(shop.search("line", "linked=order:{shop.ids["A"]}")) == "0.1 0.2"
-    of_ann = "linked=order.customer:{shop.ids["Ann"]}"
+    expect shop.names_in(shop.search("line", "linked=order:{shop.id("A")}")) == "0.1 0.2"
+    of_ann = "linked=order.customer:{shop.id("Ann")}"
     expect shop.names_in(shop.search("line", of_ann)) == "0.1 0.2 9 60 40"
-    shop.move_line("60", to: "B")
-    shop.move_line("0.1", to: "D")
+    expect shop.link("60", "order", to: "B").status() == 200
+    expect shop.link("0.1", "order", to: "D").status() == 200
     expect shop.names_in(shop.search("line", of_ann)) == "0.1 0.2 9 40"
 
-    for id in [shop.ids["E"], shop.ids["Ann"], "{shop.ids["A"]}:", "\0", "x".repeat(50_000)] {
+    for id in [shop.id("E"), shop.id("Ann"), "{shop.id("A")}:", "\0", "x".repeat(50_000)] {
       expect shop.search("line", "linked=order:{id}").int_at("count") == 0
     }
 
-    expect fault_in(shop.search("order", "linked=guests:{shop.ids["A"]}"))
-      == "bad_request in linked"
+    expect fault_in(shop.search("order", "linked=guests:{shop.id("A")}")) == "bad_request in linked"
   })
 }
 
 test "a search's sum is exact, and follows a line that moves" {
   with_server(() => {
     shop = five_orders()
-    of_a = shop.search("line", "linked=order:{shop.ids["A"]}&sum=amount")
+    of_a = shop.search("line", "linked=order:{shop.id("A")}&sum=amount")
     expect totals_in(of_a) == (2, 0, `"0.3"`) and of_a.json_at("next") == "null"
-    of_ann = "linked=order.customer:{shop.ids["Ann"]}&sum=amount"
+    of_ann = "linked=order.customer:{shop.id("Ann")}&sum=amount"
     expect totals_in(shop.search("line", of_ann)) == (5, 0, `"109.3"`)
-    shop.move_line("60", to: "B")
+    expect shop.link("60", "order", to: "B").status() == 200
     expect totals_in(shop.search("line", of_ann)) == (4, 0, `"49.3"`)
-    expect shop.search("line", "linked=order:{shop.ids["E"]}&sum=amount").body
+    expect shop.search("line", "linked=order:{shop.id("E")}&sum=amount").body
       == `{"items":[],"next":null,"count":0,"undecided":0,"sum":"0"}`
   })
 }
@@ -257,7 +238,7 @@ test "a search's sum is an error just if a rollup's would be" {
   with_server(() => {
     (shop, query) = (five_orders(), "where=total / guests > 1&sum=total")
     expect totals_in(shop.search("order", query)) == (1, 1, `{"error":"division_by_zero"}`)
-    of_ann = shop.search("order", "{query}&linked=customer:{shop.ids["Ann"]}")
+    of_ann = shop.search("order", "{query}&linked=customer:{shop.id("Ann")}")
     expect shop.names_in(of_ann) == "D" and totals_in(of_ann) == (1, 0, `"100"`)
 
     sums: List<(Text, Text)> = [
@@ -276,8 +257,8 @@ test "a search shows the data at one moment, while editors move lines" {
   with_server(() => {
     shop = five_orders()
     _ = simulate(only: [], () => tasks.map_index(3, i => match i {
-      0 => shop.move_line("60", to: "B")
-      1 => shop.move_line("9", to: "E")
+      0 => { expect shop.link("60", "order", to: "B").status() == 200 }
+      1 => { expect shop.link("9", "order", to: "E").status() == 200 }
       else => {
         page = shop.search("order", "where=total = sum(line.order, amount)&sum=total")
         expect totals_in(page) == (5, 0, `"209.3"`)
