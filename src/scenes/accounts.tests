@@ -8,18 +8,11 @@ import ../access { Role }
 import ../main
 import ../state { database }
 import ./client {
-  add, add_member, define, ids_in, log_in, member_in_role, owner_settings, try_login, with_server,
+  add, add_member, define, log_in, member_in_role, members_seen_by, owner_settings, try_login,
+  with_server,
 }
 
 with scenarios
-
-// Returns the field of each member, by their name.
-fn members_seen_by(admin: TestClient, field: Str) -> Map<Text, Text> {
-  page = admin.get("/members")
-  Map.of_pairs(List.filled_by(ids_in(page).size, i => {
-    (page.text_at("items.{i}.name"), page.text_at("items.{i}.{field}"))
-  }))
-}
 
 fn give_role(admin: TestClient, id: Str, role: Role) -> Reply {
   admin.put("/members/{id}/role", json.object().put("role", role.name).finish())
@@ -130,6 +123,18 @@ test "the latest owner can remove the earlier ones for good, and what they enter
     expect cy.put("/members/{ids["ada"]}/role", `{"role":"owner"}`).status() == 400
     expect cy.post("/members", `{"name":"di","password":"di password","role":"owner"}`).status()
       == 400
+  })
+}
+
+test "an OWNER_NAME that's a member's already changes nothing" {
+  with_server(() => {
+    _ = add_member("ed", :editor)
+    kill()
+    start(["OWNER_NAME=ed", "OWNER_PASSWORD=another password"])
+    expect members_seen_by(log_in("owner"), "role")
+      == Map.of_pairs([("owner", "owner"), ("ed", "editor")])
+    expect try_login("ed").status() == 200
+    expect anonymous().post("/login", `{"name":"ed","password":"another password"}`).status() == 401
   })
 }
 

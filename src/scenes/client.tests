@@ -76,3 +76,11 @@ pub fn fault_in(reply: Reply) -> Text {
   fault = "{reply.text_at("error")} in {reply.text_at("field")}"
   if reply.body.contains(`"position":`) { "{fault} at {reply.int_at("position")}" } else { fault }
 }
+
+// Returns the field of each member, by their name.
+pub fn members_seen_by(admin: TestClient, field: Str) -> Map<Text, Text> {
+  page = admin.get("/members")
+  Map.of_pairs(List.filled_by(ids_in(page).size, i => {
+    (page.text_at("items.{i}.name"), page.text_at("items.{i}.{field}"))
+  }))
+}

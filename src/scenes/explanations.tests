@@ -1,10 +1,12 @@
 // Asking how a value was reached, and who entered it.
+import json
 import time
 import server/scenarios { TestClient, anonymous, checkpoint, kill, start, wait }
 import ./client {
-  add, changes_in, define, ids_in, member_in_role, put_formula, search, values, with_server,
+  add, changes_in, define, fault_in, ids_in, member_in_role, members_seen_by, put_formula, search,
+  values, with_server,
 }
-import ./samples { open_shop, open_shop_with_totals }
+import ./samples { five_lines, open_shop, open_shop_with_totals }
 
 with scenarios
 
@@ -109,5 +111,36 @@ test "a cleared text or link names who cleared it, and is like any other blank" 
     define(owner, "order", "remark", `{"kind":"text"}`)
     expect changed_by(owner, order, "remark") is none
     expect changes_in(owner.delete(order)) == []
+  })
+}
+
+test "an explanation refuses a bad `from_step`, and ignores a parameter that it doesn't have" {
+  with_server(() => {
+    shop = five_lines()
+    path = "{shop.path("L1")}/explain/twice"
+    expect shop.viewer.get("{path}?from_stp=1").body == shop.viewer.get(path).body
+    later = shop.viewer.get("{path}?from_step=1")
+    expect later.int_at("values.0.steps.size") == 1 and later.json_at("is_complete") == "false"
+    expect later.text_at("values.0.steps.0.part") == "qty * 2"
+    expect fault_in(shop.viewer.get("{path}?from_step=x")) == "bad_request in from_step"
+  })
+}
+
+test "a value that a removed member cleared keeps their id, and is no change when its record goes" {
+  with_server(() => {
+    shop = five_lines()
+    path = "{shop.path("L1")}/explain/remark"
+    before = shop.viewer.get(path)
+    expect before.json_at("values.0.value") == "null"
+    expect before.text_at("values.0.entered.name") == "ed"
+
+    ed_id = members_seen_by(shop.owner, "id")["ed"]
+    expect shop.owner.delete("/members/{ed_id}").status() == 204
+    entered = json.object().put("member", ed_id).put("at", before.text_at("values.0.entered.at"))
+    expect shop.viewer.get(path).json_at("values.0.entered") == entered.finish()
+
+    deleted = shop.owner.delete(shop.path("L1"))
+    expect changes_in(deleted) == [`line.qty: "1" to null`, `line.twice: "2" to null`]
+    expect deleted.int_at("recomputed") == 0
   })
 }

@@ -1,10 +1,11 @@
 // Defining and deleting types, fields and formulas.
+import json
 import tasks
 import server/scenarios { anonymous, kill, start }
 import ./client {
-  add, changes_in, define, log_in, member_in_role, put_formula, values, with_server,
+  add, changes_in, define, fault_in, log_in, member_in_role, put_formula, values, with_server,
 }
-import ./samples { open_shop, open_shop_with_totals }
+import ./samples { five_lines, open_shop, open_shop_with_totals }
 
 with scenarios
 
@@ -81,6 +82,44 @@ test "a formula with a loop or a mistake is refused, and the old one stays" {
         .status()
       == 400
     expect owner.get("/types").body == before
+  })
+}
+
+test "a formula's mistake is the same in a field as in a search, which also names its parameter" {
+  with_server(() => {
+    shop = five_lines()
+    as_field = put_formula(shop.owner, "line", "x", "qty + nope")
+    expect as_field.status() == 400
+    expect as_field.body
+      == `{"error":"bad_formula","message":"there's no field line.nope","position":7}`
+    as_sum = shop.search("line", "sum=qty + nope")
+    expect fault_in(as_sum) == "bad_formula in sum at 7"
+    expect as_sum.text_at("message") == as_field.text_at("message")
+
+    too_long = "qty".pad_end(2_001)
+    expect fault_in(put_formula(shop.owner, "line", "x", too_long)) == "bad_request in formula"
+    expect fault_in(shop.search("line", "sum={too_long}")) == "bad_formula in sum at 1"
+  })
+}
+
+test "the 201st type is refused, and so is a type's 201st field" {
+  set_time_limit(120s)
+  with_server(() => {
+    owner = five_lines().owner
+    for i in 1..200 {
+      expect owner.post("/types", json.object().put("name", "t{i}").finish()).status() == 201
+    }
+
+    for i in 3..200 { define(owner, "line", "f{i}", `{"kind":"text"}`) }
+
+    one_more_type = owner.post("/types", `{"name":"extra"}`)
+    one_more_field = owner.put("/types/line/fields/extra", `{"kind":"text"}`)
+    for refused in [one_more_type, one_more_field] {
+      expect refused.status() == 409 and refused.text_at("error") == "conflict"
+    }
+
+    expect one_more_type.text_at("message") == "There can be at most 200 types."
+    expect one_more_field.text_at("message") == "A type can have at most 200 fields."
   })
 }
 

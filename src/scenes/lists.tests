@@ -1,20 +1,15 @@
 // Paging through lists, and the parameters that they refuse.
-import server/scenarios { TestClient, kill, start }
-import ./client { add, add_member, fault_in, ids_in, search, with_server }
-import ./samples { open_shop }
+import server/scenarios { TestClient, kill, move_clock, start }
+import ./client { add, add_member, fault_in, log_in, search, with_server }
+import ./samples { five_lines, no_lines, open_shop }
 
 with scenarios
 
-// Returns the ids of five new lines, whose quantities are 1 to 5.
-fn five_lines(editor: TestClient) -> List<Text> {
-  List.filled_by(5, i => add(editor, "line", "'quantity':{i + 1}"))
-}
-
 test "a list refuses a parameter that it doesn't have" {
   with_server(() => {
-    owner = open_shop()
-    lines = five_lines(owner)
-    for query in ["where=quantity%3D99", "sort=quantity", "linked=order:x", "form=x"] {
+    shop = five_lines()
+    owner = shop.owner
+    for query in ["where=qty%3D99", "sort=qty", "linked=order:x", "form=x"] {
       expect fault_in(owner.get("/types/line/records?{query}"))
         == "bad_request in {query.cut('=').0}"
     }
@@ -23,14 +18,15 @@ test "a list refuses a parameter that it doesn't have" {
       expect fault_in(owner.get("{list}?where=x")) == "bad_request in where"
     }
 
-    expect ids_in(owner.get("/types/line/records?limit=2&from=")) == lines[..2]
+    expect shop.names_in(owner.get("/types/line/records?limit=2&from=")) == "L1 L2"
   })
 }
 
 test "a list refuses a `from` that isn't its own, and takes its own after a deletion and a restart" {
   with_server(() => {
-    owner = open_shop()
-    lines = five_lines(owner)
+    shop = five_lines()
+    owner = shop.owner
+    expect owner.post("/types", `{"name":"order"}`).status() == 201
     next = owner.get("/types/line/records?limit=2").text_at("next")
     of_search = search(owner, "line", "limit=2").text_at("next")
     for from in ["junk", next[..next.size - 1], next[..next.size - 4], of_search] {
@@ -41,10 +37,44 @@ test "a list refuses a `from` that isn't its own, and takes its own after a dele
       expect fault_in(owner.get("{list}?from={next}")) == "bad_request in from"
     }
 
-    expect owner.delete("/types/line/records/{lines[1]}").status() == 200
+    expect owner.delete(shop.path("L2")).status() == 200
     kill()
     start([])
-    expect ids_in(owner.get("/types/line/records?limit=2&from={next}")) == lines[2..4]
+    expect shop.names_in(owner.get("/types/line/records?limit=2&from={next}")) == "L3 L4"
+  })
+}
+
+// The build of 2027-01-07 gave these after its L2, for the list and for `sort=qty`. Clients may
+// still hold such a `next`, so neither may be changed to suit a new build.
+const old_list_next =
+  "dGRD_s1moUBYMFhpWnRkREEyTmpRM056QXlaalUzWWpBd1kySm1PVFZoTnpJME1UVXhPRFptTTJNeQ"
+
+const old_search_next =
+  "pkBW98ThxXyC2F0lw1ggMDY2NDc3MDJmNTdiMDBjYmY5NWE3MjQxNTE4NmYzYzLBdmuBhG0dACBKqdEB"
+
+test "a list and a search go on from a `next` that an earlier version gave" {
+  with_server(() => {
+    // Ids begin with the time, so this puts the old L2's id between those of L2 and L3.
+    move_clock(scenarios.day * -60)
+    var shop = no_lines()
+    for qty in 1..=2 { shop.add_line(qty) }
+    move_clock(scenarios.day * 14)
+    for qty in 3..=5 { shop.add_line(qty) }
+
+    listed = shop.viewer.get("/types/line/records?limit=2&from={old_list_next}")
+    found = shop.search("line", "sort=qty&limit=2&from={old_search_next}")
+    expect shop.names_in(listed) == "L3 L4" and shop.names_in(found) == "L3 L4"
+  })
+}
+
+test "a missing type gets 404 before any fault but a search's unknown parameter" {
+  with_server(() => {
+    owner = log_in("owner")
+    for asked in ["records?where=x", "records?from=junk", "search?from=junk"] {
+      expect owner.get("/types/nothing/{asked}").status() == 404
+    }
+
+    expect fault_in(search(owner, "nothing", "form=x")) == "bad_request in form"
   })
 }
 

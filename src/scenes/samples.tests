@@ -63,3 +63,26 @@ pub fn Shop.search(self, type_name: Str, query: Str) -> Reply { search(@viewer, 
 pub fn Shop.names_in(self, reply: Reply, list: Str = "items") -> Text {
   ids_in(reply, list).map(id => @records.keys().filter(name => @id(name) == id)[0]).join(" ")
 }
+
+// The only type is `line`, which has no records yet.
+pub fn no_lines() -> Shop {
+  owner = log_in("owner")
+  _ = owner.post("/types", `{"name":"line"}`)
+  define(owner, "line", "qty", `{"kind":"number"}`)
+  define(owner, "line", "remark", `{"kind":"text"}`)
+  expect put_formula(owner, "line", "twice", "qty * 2").status() == 200
+  Shop(owner)
+}
+
+pub fn Shop.add_line(edit self, qty: Int) { @add("L{qty}", "line", "'qty':{qty}") }
+
+// The lines L1 to L5 have a `qty` of 1 to 5. The editor has set L1's `remark`, and then cleared it.
+pub fn five_lines() -> Shop {
+  var shop = no_lines()
+  for qty in 1..=5 { shop.add_line(qty) }
+  for remark in ["'rush'", "null"] {
+    expect shop.editor.patch(shop.path("L1"), values("'remark':{remark}")).status() == 200
+  }
+
+  shop
+}

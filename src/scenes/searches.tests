@@ -2,7 +2,7 @@
 import tasks
 import server/scenarios { Reply, anonymous, kill, start }
 import ./client { add, define, fault_in, ids_in, put_formula, search, with_server }
-import ./samples { Shop, open_shop, open_shop_with_totals }
+import ./samples { Shop, five_lines, open_shop, open_shop_with_totals }
 
 with scenarios
 
@@ -169,6 +169,16 @@ test "a search refuses a `from` of another type, sort, direction or kind" {
     expect shop.owner.delete("/types/order/fields/guests").status() == 204
     define(shop.owner, "order", "guests", `{"kind":"text"}`)
     expect fault_in(shop.search("order", "sort=guests&from={of_numbers}")) == "bad_request in from"
+  })
+}
+
+test "all of a search but its `sort` may change between pages" {
+  with_server(() => {
+    shop = five_lines()
+    next = shop.search("line", "sort=qty&limit=2").text_at("next")
+    page = shop.search("line", "sort=qty&where=qty != 3&sum=twice&limit=1&from={next}")
+    expect shop.names_in(page) == "L4" and totals_in(page) == (4, 0, `"24"`)
+    expect fault_in(shop.search("line", "sort=(qty)&from={next}")) == "bad_request in from"
   })
 }
 
