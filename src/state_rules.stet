@@ -20,6 +20,7 @@ pub State is saved_state.Stored {
     kept_records = tx.keeps_rule("viewers change no records", by_editor)
     proved require kept_records
 
+    guard_fields(before, after, edit tx)
     guard_values(before, after, edit tx)
     guard_quotas(before, after, edit tx)
 
@@ -30,73 +31,94 @@ pub State is saved_state.Stored {
   }
 }
 
-fn guard_values(before: State, after: State, edit tx: Tx) {
-  kind_is_kept = after.fields.all_changes(before.fields, (_, was, now) => {
+fn guard_fields(before: State, after: State, edit tx: Tx) {
+  tx.guard_rule("a field keeps its kind", kinds_are_kept(before, after))
+  tx.guard_rule("a field stays plain or computed", origins_are_kept(before, after))
+  tx.guard_rule("a formula reads only fields that exist", inputs_exist(before, after))
+}
+
+fn kinds_are_kept(before: State, after: State) -> Bool {
+  after.fields.all_changes(before.fields, (_, was, now) => {
     was is none or now is none or was?.kind == now?.kind
   })
+}
 
-  tx.guard_rule("a field keeps its kind", kind_is_kept)
-
-  // Otherwise a formula would replace what editors entered, or its answers would pass for theirs.
-  origin_is_kept = after.fields.all_changes(before.fields, (_, was, now) => {
+// Otherwise a formula would replace what editors entered, or its answers would pass for theirs.
+fn origins_are_kept(before: State, after: State) -> Bool {
+  after.fields.all_changes(before.fields, (_, was, now) => {
     was is none or now is none or (was?.formula is none) == (now?.formula is none)
   })
+}
 
-  tx.guard_rule("a field stays plain or computed", origin_is_kept)
+fn inputs_exist(before: State, after: State) -> Bool {
+  after.fields.all_changes(before.fields, (key, _, now) => match now {
+    some(field) => field.formula?.inputs.all(input => after.fields.has(input.key())) != false
+    none => after.fields.count_by(it => it.readers, key) == 0
+  })
+}
 
-  values_fit = after.cells.all_changes(before.cells, ((type_name, name, id), _, now) => {
+fn guard_values(before: State, after: State, edit tx: Tx) {
+  tx.guard_rule(
+    "a value belongs to a record, and is of its field's kind",
+    values_fit(before, after),
+  )
+  tx.guard_rule("nobody types over a computed value", only_plain_is_entered(before, after))
+  tx.guard_rule("nobody clears a computed value", removed_cells_come_to_blank(before, after))
+  tx.guard_rule(
+    "a link leads to a record",
+    targets_exist(before, after) and targets_stay(before, after),
+  )
+}
+
+fn values_fit(before: State, after: State) -> Bool {
+  after.cells.all_changes(before.cells, ((type_name, name, id), _, now) => {
     cell = now else return true
     field = after.fields.get((type_name, name)) else return false
     cell.value.fits(field.kind) and after.records.has((type_name, id))
   })
-
-  tx.guard_rule("a value belongs to a record, and is of its field's kind", values_fit)
-
-  only_plain_is_entered = after.cells.all_changes(before.cells, ((type_name, name, _), _, now) => {
-    now?.entry is none or after.fields.get((type_name, name))?.formula is none
-  })
-
-  tx.guard_rule("nobody types over a computed value", only_plain_is_entered)
-  tx.guard_rule("nobody clears a computed value", cleared_values_are_blank(before, after))
-
-  targets_exist = after.cells.all_changes(before.cells, (_, _, now) => {
-    if now?.value is some(:link(target)) { after.records.has(target.key()) } else { true }
-  })
-
-  // Finding the links to a type reads every field, so it isn't done again for each record.
-  var links = Map<Text, List<FieldId>>()
-  targets_stay = after.records.all_changes(before.records, ((type_name, id), _, now) => {
-    if now is not none { return true }
-    links
-      .get_or_insert_by(type_name, () => after.links_to(type_name))
-      .all(link => after.children(id, link).is_empty())
-  })
-
-  tx.guard_rule("a link leads to a record", targets_exist and targets_stay)
-
-  inputs_exist = after.fields.all_changes(before.fields, (key, _, now) => match now {
-    some(field) => field.formula?.inputs.all(input => after.fields.has(input.key())) != false
-    none => after.fields.count_by(it => it.readers, key) == 0
-  })
-
-  tx.guard_rule("a formula reads only fields that exist", inputs_exist)
 }
 
-// A cell that's removed leaves no entry to show that somebody cleared it. Instead, each computed
-// value that has gone is worked out again, unless its record or its field went too.
-fn cleared_values_are_blank(before: State, after: State) -> Bool {
-  var cleared = Map<FieldId, List<RecordId>>()
+fn only_plain_is_entered(before: State, after: State) -> Bool {
+  after.cells.all_changes(before.cells, ((type_name, name, _), _, now) => {
+    now?.entry is none or after.fields.get((type_name, name))?.formula is none
+  })
+}
+
+// Clearing a value leaves an entry, which `only_plain_is_entered` sees. Removing its cell would
+// have the same effect and leave none. So each computed value whose cell was removed is worked out
+// again, unless its record or its field went too.
+fn removed_cells_come_to_blank(before: State, after: State) -> Bool {
+  var removed = Map<FieldId, List<RecordId>>()
   _ = after.cells.all_changes(before.cells, ((type_name, name, id), _, now) => {
     if now is none and after.records.has((type_name, id)) {
-      cleared.get_or_insert(FieldId { type_name, name }, []).push(RecordId { type_name, id })
+      removed.get_or_insert(FieldId { type_name, name }, []).push(RecordId { type_name, id })
     }
 
     true
   })
 
-  cleared.all((field, records) => {
+  removed.all((field, records) => {
     expr = (after.fields.get(field.key())?.formula else return true).expr()
     records.all(record => evaluation.evaluate(after, record, expr) is :blank)
+  })
+}
+
+// Whether each link that was set leads to a record.
+fn targets_exist(before: State, after: State) -> Bool {
+  after.cells.all_changes(before.cells, (_, _, now) => {
+    if now?.value is some(:link(target)) { after.records.has(target.key()) } else { true }
+  })
+}
+
+// Whether no link is left to a record that was deleted.
+fn targets_stay(before: State, after: State) -> Bool {
+  // Finding the links to a type reads every field, so it isn't done again for each record.
+  var links = Map<Text, List<FieldId>>()
+  after.records.all_changes(before.records, ((type_name, id), _, now) => {
+    if now is not none { return true }
+    links
+      .get_or_insert_by(type_name, () => after.links_to(type_name))
+      .all(link => after.children(id, link).is_empty())
   })
 }
 
