@@ -55,12 +55,11 @@ fn items_for(source: Str, value: Value) -> Int {
 }
 
 fn origin_of(state: State, place: Place, first_step: Size, edit room: Int) -> Origin {
-  RecordId { type_name, id } = place.record
-  if state.fields.get((type_name, place.field))?.formula is some(formula) {
+  if state.fields.get((place.record.type_name, place.field))?.formula is some(formula) {
     return :computed(work_out(state, place.record, formula, first_step, edit room))
   }
 
-  :entered(state.cells.get((type_name, place.field, id))?.entry else return :left_blank)
+  :entered(state.entry(place.record, place.field) else return :left_blank)
 }
 
 // Stops the evaluator, which might otherwise have most of a large rollup still to do.

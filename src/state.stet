@@ -51,7 +51,10 @@ pub data Cell { value: Value, entry: Entry? = none }
 // Which member typed or cleared a value, and when.
 pub data Entry { by: Text, at: Moment }
 
-pub type CellKey = (Text, Text, Text)  // the type, the field and the record's id
+pub type CellKey = (Text, Text, Text)
+
+// The field comes before the id, so that all of a field's cells are under that field's key.
+inline fn cell_key(record: RecordId, field: Str) -> CellKey { (record.type_name, field, record.id) }
 
 // `links` finds a link by its type, its field and the id that it leads to.
 pub data CellIndexes { links: store.Index<(Text, Text, Text)> }
@@ -110,7 +113,14 @@ pub fn State.readers_of(self, field: FieldId) -> List<FieldId> {
 pub fn State.value(self, record: RecordId, field: Str) -> Value {
   claim result == @at(Place { record, field })
 
-  @cells.get((record.type_name, field, record.id))?.value else :blank
+  @cells.get(cell_key(record, field))?.value else :blank
+}
+
+// Returns who last changed a plain value, if anybody has.
+pub fn State.entry(self, record: RecordId, field: Str) -> Entry? {
+  claim result == @entry_at(Place { record, field })
+
+  @cells.get(cell_key(record, field))?.entry
 }
 
 // Returns the records whose `link` leads to that id, in the order of their ids.
@@ -160,7 +170,7 @@ pub fn State.set_cell(edit self, record: RecordId, field: Str, take cell: Cell) 
     none => @at(place) == (old self).at(place)
   }
 
-  key: CellKey = (record.type_name, field, record.id)
+  key = cell_key(record, field)
   stored = @cells.get(key)
   was = stored?.value else :blank
   is_empty = cell.value is :blank and cell.entry is none

@@ -33,13 +33,13 @@ pub spec fn State.is_computed(self, place: Place) -> Bool {
   @has_record(place.record) and @formula_of(place.field_id()) is not none
 }
 
-pub spec fn State.at(self, place: Place) -> Value {
-  @cells.row((place.record.type_name, place.field, place.record.id))?.value else :blank
+spec fn State.cell_at(self, place: Place) -> Cell? {
+  @cells.row((place.record.type_name, place.field, place.record.id))
 }
 
-pub spec fn State.entry_at(self, place: Place) -> Entry? {
-  @cells.row((place.record.type_name, place.field, place.record.id))?.entry
-}
+pub spec fn State.at(self, place: Place) -> Value { @cell_at(place)?.value else :blank }
+
+pub spec fn State.entry_at(self, place: Place) -> Entry? { @cell_at(place)?.entry }
 
 // The list that `children` gives, from the values themselves and not their index.
 pub spec fn State.linked(self, parent_id: Str, link: FieldId) -> [RecordId] {
