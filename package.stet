@@ -6,8 +6,9 @@ limits src/main.stet
   may read $BACKUP_SENT
   // `including` lets an operator link a subfolder to another disk, which they name in MORE_DATA.
   may edit ($DATA or data) including $MORE_DATA
-  // A value that's set anywhere else wouldn't be followed by a recalculation.
+  // A value that's set or removed anywhere else wouldn't be followed by a recalculation.
   only src/records, src/recalculation may use src/state.State.set_cell
+  only src/records may use src/state.State.remove_cell
   // A write that's made anywhere else wouldn't say why it was cancelled.
   only src/saving may use saved_state.Database.write
   // A change that skipped the proof could leave a value stale.

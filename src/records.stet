@@ -206,9 +206,7 @@ fn erase(edit state: State, record: RecordId) -> List<Change> {
     invariant lists_exactly(changes, old state, state) and state.differs_only_in_values(old state)
     invariant every change in changes { change.record == record and change.now is :blank }
 
-    if state.set_cell(record, field.name, Cell { value: :blank }) is some(change) {
-      changes.push(change)
-    }
+    if state.remove_cell(record, field.name) is some(change) { changes.push(change) }
   }
 
   state.records.remove(record.key())

@@ -44,8 +44,8 @@ pub FieldIndexes is store.Indexes<(Text, Text), Field> {
 
 pub type Fields = store.Table<(Text, Text), Field, store.InMemory, FieldIndexes>
 
-// The value of one field of one record. A computed one has no entry, and a blank one is only stored
-// if it has an entry, which says who cleared it.
+// The value of one field of one record. A computed one has no entry. A blank only has a cell if a
+// member cleared it, and that cell is kept to say who.
 pub data Cell { value: Value, entry: Entry? = none }
 
 // Which member typed or cleared a value, and when.
@@ -148,16 +148,12 @@ pub fn State.children(self, parent_id: Str, link: FieldId) -> List<RecordId> {
 
 pub data Change { record: RecordId, field: Text, was: Value, now: Value }
 
-// Returns none if the cell has that value already. It then keeps its entry too, except that a blank
-// with no entry always removes the cell.
+// Returns none if the cell has that value already, and it then keeps its entry too.
 pub fn State.set_cell(edit self, record: RecordId, field: Str, take cell: Cell) -> Change? {
   spec place = Place { record, field }
   claim @at(place) == old cell.value and @differs_only_in_values(old self)
   claim every other: Place { other == place or @at(other) == (old self).at(other) }
-  claim if old cell.entry is not none {
-    @entry_at(place) == if result is none { (old self).entry_at(place) } else { old cell.entry }
-  }
-
+  claim @entry_at(place) == if result is none { (old self).entry_at(place) } else { old cell.entry }
   claim every other: Place {
     other == place or @entry_at(other) == (old self).entry_at(other)
   }
@@ -171,15 +167,40 @@ pub fn State.set_cell(edit self, record: RecordId, field: Str, take cell: Cell) 
   }
 
   key = cell_key(record, field)
-  stored = @cells.get(key)
-  was = stored?.value else :blank
-  is_empty = cell.value is :blank and cell.entry is none
-  if was == cell.value {
-    if is_empty and stored is not none { @cells.remove(key) }
-    return none
+  was = @cells.get(key)?.value else :blank
+  if was == cell.value { return none }
+  change = Change { record, field, was, now: cell.value }
+  if cell.value is :blank and cell.entry is none {
+    @cells.remove(key)
+  } else {
+    @cells.put(key, cell)
   }
 
-  change = Change { record, field, was, now: cell.value }
-  if is_empty { @cells.remove(key) } else { @cells.put(key, cell) }
   change
+}
+
+// Removes a cell of a record that's being deleted. A cleared one goes too, though that's no change.
+pub fn State.remove_cell(edit self, record: RecordId, field: Str) -> Change? {
+  spec place = Place { record, field }
+  claim @cell_at(place) is none and @differs_only_in_values(old self)
+  claim every other: Place { other == place or @at(other) == (old self).at(other) }
+  claim every other: Place {
+    other == place or @entry_at(other) == (old self).entry_at(other)
+  }
+
+  claim match result {
+    some(change) => change.place() == place
+      and change.was == (old self).at(place)
+      and change.was is not :blank
+      and change.now is :blank
+    none => (old self).at(place) is :blank
+  }
+
+  // A field with no cell takes just this one lookup. A second for each made a large deletion a
+  // quarter slower.
+  key = cell_key(record, field)
+  was = (try @cells.get(key)).value
+  @cells.remove(key)
+  if was is :blank { return none }
+  Change { record, field, was, now: :blank }
 }
