@@ -6,7 +6,7 @@ import server/http { Anyone, Created, NoLimit, Reply, Request, Response, SignedI
 import server/members { Member }
 import server/verbs { Verbs }
 import ./access { Administrator, Role }
-import ./paging { Page, Wanted }
+import ./paging { Page, PageQuery }
 import ./refusal { answer }
 import ./saving
 import ./state { database }
@@ -64,9 +64,9 @@ fn add_member(caller: Administrator, request: Request, new: NewMember) -> Respon
   })
 }
 
-fn list_members(_: Administrator, request: Request, wanted: Wanted) -> Response {
+fn list_members(_: Administrator, request: Request, query: PageQuery) -> Response {
   answer(() => {
-    page = wanted.page(request, (cursor, limit) => database.members().list(cursor, limit))
+    page = query.page(request, (cursor, limit) => database.members().list(cursor, limit))
     items = page.items.map(member => {
       MemberView { id: member.id, name: member.name, role: Role.of_rank(member.role) }
     })

@@ -71,7 +71,7 @@ fn ValueView.of(explained: Explained, people: Members) -> ValueView {
 
 data ExplanationView is Json { values: List<ValueView>, is_complete: Bool }
 
-data Wanted is http.Query { from_step: Size = 0 }
+data StepQuery is http.Query { from_step: Size = 0 }
 
 fn explain(
   _: SignedIn<Text>,
@@ -79,14 +79,14 @@ fn explain(
   type_name: Str,
   id: Str,
   field: Str,
-  wanted: Wanted,
+  query: StepQuery,
 ) -> Response {
   place = Place { record: RecordId { type_name, id }, field }
   people = database.members()
   database.read(request, state => answer(() => {
     records.check_exists(state, place.record)
     schema.check_field_exists(state, FieldId { type_name, name: field })
-    found = explanation.explain(state, place, wanted.from_step, max_items)
+    found = explanation.explain(state, place, query.from_step, max_items)
     values = found.values.map(explained => ValueView.of(explained, people))
     http.json_of(200, ExplanationView { values, is_complete: found.is_complete })
   }))

@@ -14,8 +14,8 @@ pub const usual_size = 50
 pub const max_page_bytes = 1 << 20
 
 // Its fields are private, so that a route has to go through `page`.
-pub type Wanted { from: Text = "", limit: PageSize = usual_size }
-pub Wanted is http.Query
+pub type PageQuery { from: Text = "", limit: PageSize = usual_size }
+pub PageQuery is http.Query
 
 // `next` is the `from` of the following page, and is null on the last.
 pub data Page<T> { items: List<T>, next: Text? }
@@ -23,7 +23,7 @@ pub Page<T: Json> is Json { writes_null = true }
 
 // `fetch` is given the store's cursor and the limit. The store starts again at a cursor that it
 // can't read, so a caller only gets one inside a bookmark, which is good for that list's path.
-pub fn Wanted.page<T: Copy + Owned>(
+pub fn PageQuery.page<T: Copy + Owned>(
   self,
   request: Request,
   fetch: fn(Str, PageSize) -> store.Page<T>,

@@ -6,7 +6,7 @@ import server/saved_state { Tx }
 import server/verbs { Verbs }
 import ./access { Editor }
 import ./names { FieldId, RecordId }
-import ./paging { Page, Wanted }
+import ./paging { Page, PageQuery }
 import ./recalculation { Outcome }
 import ./records
 import ./refusal { Refusal, answer, answer_edit, bad_parameter }
@@ -35,10 +35,10 @@ pub fn RecordView.of(state: State, record: RecordId) -> RecordView {
   RecordView { id: record.id, values }
 }
 
-fn list(_: SignedIn<Text>, request: Request, type_name: Str, wanted: Wanted) -> Response {
+fn list(_: SignedIn<Text>, request: Request, type_name: Str, query: PageQuery) -> Response {
   database.read(request, state => answer(() => {
     schema.check_type_exists(state, type_name)
-    page = wanted.page(request, (cursor, limit) => {
+    page = query.page(request, (cursor, limit) => {
       state.records.all().under(type_name).page<RecordView>(cursor, limit, ((_, id), _) => {
         RecordView.of(state, RecordId { type_name, id })
       })

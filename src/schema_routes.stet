@@ -4,7 +4,7 @@ import server/http { Created, Reply, Request, Response, SignedIn }
 import server/verbs { Verbs }
 import ./access { Administrator }
 import ./names { FieldId, Name }
-import ./paging { Page, Wanted }
+import ./paging { Page, PageQuery }
 import ./refusal { Refusal, answer, answer_edit }
 import ./saving
 import ./schema
@@ -55,9 +55,9 @@ fn TypeView.of(state: State, name: Str) -> TypeView {
   TypeView { name, fields }
 }
 
-fn list_types(_: SignedIn<Text>, request: Request, wanted: Wanted) -> Response {
+fn list_types(_: SignedIn<Text>, request: Request, query: PageQuery) -> Response {
   database.read(request, state => answer(() => {
-    page = wanted.page(request, (cursor, limit) => {
+    page = query.page(request, (cursor, limit) => {
       state.types.all().page<TypeView>(cursor, limit, (name, _) => TypeView.of(state, name))
     })
 

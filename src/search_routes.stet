@@ -21,7 +21,7 @@ pub fn add_routes(edit router: http.Router<Text>) {
   router.read("GET /types/:type_name/search", find)
 }
 
-data Asked {
+data SearchQuery {
   linked: Text? = none,
   filter: Text? = none,
   sort: Text? = none,
@@ -31,14 +31,14 @@ data Asked {
   from: Text = "",
 }
 
-Asked is http.Query {
+SearchQuery is http.Query {
   filter as "where"
   null_is_none = false
 }
 
 const parameters: [Str] = ["linked", "where", "sort", "descending", "sum", "limit", "from"]
 
-fn Asked.read_search(self, state: State, type_name: Str) -> Search {
+fn SearchQuery.read_search(self, state: State, type_name: Str) -> Search {
   Search {
     type_name,
     linked: @linked.map(sent => read_linked(state, type_name, sent)),
@@ -87,7 +87,7 @@ fn bad_formula(name: Str, source: Str, offset: Size, message: Str) -> Refusal {
   Refusal { ..schema.bad_formula(source, offset, message), field: name }
 }
 
-fn Asked.read_from(self, state: State, scope: Scope, sort: Expr?) -> Position? {
+fn SearchQuery.read_from(self, state: State, scope: Scope, sort: Expr?) -> Position? {
   if @from.is_empty() { return none }
   position = bookmark.read<Position>(scope, @from)
     else fail bad_parameter("from", "it isn't a `next` for this type, sort and direction")
@@ -128,15 +128,15 @@ fn page_of(state: State, scope: Scope, positions: [Position], limit: PageSize) -
 
 data FoundView is Json { page: format.Flat<Page<Item>>, count: Int, undecided: Int, sum: RawJson? }
 
-fn find(_: SignedIn<Text>, request: Request, type_name: Str, asked: Asked) -> Response {
+fn find(_: SignedIn<Text>, request: Request, type_name: Str, query: SearchQuery) -> Response {
   database.read(request, state => answer(() => {
     paging.check_names(request, "a search", parameters)
     schema.check_type_exists(state, type_name)
-    wanted = asked.read_search(state, type_name)
-    scope = Scope { type_name, sort: asked.sort, direction: wanted.direction }
-    found = wanted.run(state, asked.read_from(state, scope, wanted.sort), asked.limit + 1)
+    search = query.read_search(state, type_name)
+    scope = Scope { type_name, sort: query.sort, direction: search.direction }
+    found = search.run(state, query.read_from(state, scope, search.sort), query.limit + 1)
     http.json_of(200, FoundView {
-      page: format.Flat(page_of(state, scope, found.first, asked.limit)),
+      page: format.Flat(page_of(state, scope, found.first, query.limit)),
       count: found.count,
       undecided: found.undecided,
       sum: found.sum.map(value_json.write),
