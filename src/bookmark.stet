@@ -3,11 +3,6 @@
 import bytes { Anywhere, Bytes }
 import codec
 import sha256
-import ./ranking { Direction }
-
-// A search's scope. `sort` is the formula as it was written.
-pub data Scope { type_name: Text, sort: Text?, direction: Direction }
-pub Scope is Bytes { is_saved = false }
 
 const checksum_size = 8
 

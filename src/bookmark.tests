@@ -1,4 +1,5 @@
 import ./ranking { Position }
+import ./search_routes { Scope }
 
 test "a bookmark reads back in its own scope, and in no other" (
   scope: Scope,

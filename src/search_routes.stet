@@ -1,17 +1,16 @@
 // The route by which viewers find, sort and total records.
-import bytes
+import bytes { Bytes }
 import format
 import json { Json, RawJson }
 import server/http { Request, Response, SignedIn }
 import server/verbs { Verbs }
-import ./bookmark { Scope }
-import ./paging { Page, PageSize, max_page_bytes }
+import ./names { FieldId, RecordId }
+import ./paging { Page, PageSize }
 import ./ranking { Direction, Position }
 import ./record_routes { RecordView }
 import ./refusal { Refusal, answer, bad_parameter }
 import ./schema
 import ./search { Linked, Search }
-import ./names { FieldId, RecordId }
 import ./state { database, State }
 import ./syntax { Expr, Source }
 import ./typing { Mismatch }
@@ -21,6 +20,8 @@ pub fn add_routes(edit router: http.Router<Text>) {
   router.read("GET /types/:type_name/search", find)
 }
 
+// Of several bad parameters, the library names the first in this order. A PageQuery has `limit` and
+// `from` the other way round, so it can't stand in for them.
 data SearchQuery {
   linked: Text? = none,
   filter: Text? = none,
@@ -35,8 +36,6 @@ SearchQuery is http.Query {
   filter as "where"
   null_is_none = false
 }
-
-const parameters: [Str] = ["linked", "where", "sort", "descending", "sum", "limit", "from"]
 
 fn SearchQuery.read_search(self, state: State, type_name: Str) -> Search {
   Search {
@@ -87,17 +86,20 @@ fn bad_formula(name: Str, source: Str, offset: Size, message: Str) -> Refusal {
   Refusal { ..schema.bad_formula(source, offset, message), field: name }
 }
 
-fn SearchQuery.read_from(self, state: State, scope: Scope, sort: Expr?) -> Position? {
-  if @from.is_empty() { return none }
-  position = bookmark.read<Position>(scope, @from)
-    else fail bad_parameter("from", "it isn't a `next` for this type, sort and direction")
-  expr = sort else return position
-  kind = typing.kind_of(state, scope.type_name, expr) catch _ { panic("the sort has been checked") }
-  if not position.sort_value.fits(kind) {
-    fail bad_parameter("from", "it's from before the sort was {kind}")
+// What a search's `next` is good for. `sort` is the formula as it was written.
+pub data Scope { type_name: Text, sort: Text?, direction: Direction }
+pub Scope is Bytes { is_saved = false }
+
+// The same `sort` gives another kind once its field is deleted and defined anew.
+fn check_sort_kind(state: State, search: Search, from: Position) {
+  sort = search.sort else return
+  kind = typing.kind_of(state, search.type_name, sort) catch _ {
+    panic("the sort has been checked")
   }
 
-  position
+  if not from.sort_value.fits(kind) {
+    fail bad_parameter("from", "it's from before the sort was {kind}")
+  }
 }
 
 data Item is Json { record: format.Flat<RecordView>, sort_value: RawJson? }
@@ -110,33 +112,22 @@ fn Item.of(state: State, scope: Scope, position: Position) -> Item {
   }
 }
 
-// There's another page if any of `positions` is left over.
-fn page_of(state: State, scope: Scope, positions: [Position], limit: PageSize) -> Page<Item> {
-  var items = List<Item>(), size = 0
-  for at, position in positions {
-    if at == limit or size >= max_page_bytes {
-      return Page { items, next: bookmark.write(scope, positions[at - 1]) }
-    }
-
-    item = Item.of(state, scope, position)
-    size += bytes.memory_size(item) else panic("an item is only texts, which can be measured")
-    items.push(item)
-  }
-
-  Page { items, next: none }
-}
-
 data FoundView is Json { page: format.Flat<Page<Item>>, count: Int, undecided: Int, sum: RawJson? }
 
 fn find(_: SignedIn<Text>, request: Request, type_name: Str, query: SearchQuery) -> Response {
   database.read(request, state => answer(() => {
-    paging.check_names(request, "a search", parameters)
+    paging.check_names<SearchQuery>(request, "a search")
     schema.check_type_exists(state, type_name)
     search = query.read_search(state, type_name)
     scope = Scope { type_name, sort: query.sort, direction: search.direction }
-    found = search.run(state, query.read_from(state, scope, search.sort), query.limit + 1)
+    from = paging.read_from<Position>(scope, query.from, "for this type, sort and direction")
+    if from is some(position) { check_sort_kind(state, search, position) }
+
+    // One match more than the limit shows whether there's another page.
+    found = search.run(state, from, query.limit + 1)
+    page = paging.fill(scope, found.first, query.limit, position => Item.of(state, scope, position))
     http.json_of(200, FoundView {
-      page: format.Flat(page_of(state, scope, found.first, query.limit)),
+      page: format.Flat(page),
       count: found.count,
       undecided: found.undecided,
       sum: found.sum.map(value_json.write),

@@ -54,7 +54,8 @@ const old_search_next =
 
 test "a list and a search go on from a `next` that an earlier version gave" {
   with_server(() => {
-    // Ids begin with the time, so this puts the old L2's id between those of L2 and L3.
+    // A scene begins on 2027-03-01, and ids begin with the time. So this puts the old L2's id
+    // between those of L2 and L3.
     move_clock(scenarios.day * -60)
     var shop = no_lines()
     for qty in 1..=2 { shop.add_line(qty) }
@@ -75,6 +76,15 @@ test "a missing type gets 404 before any fault but a search's unknown parameter"
     }
 
     expect fault_in(search(owner, "nothing", "form=x")) == "bad_request in form"
+  })
+}
+
+test "if both `limit` and `from` are bad, a list names `from` and a search names `limit`" {
+  with_server(() => {
+    viewer = no_lines().viewer
+    query = "limit=0&from=a&from=b"
+    expect fault_in(viewer.get("/types/line/records?{query}")) == "bad_request in from"
+    expect fault_in(search(viewer, "line", query)) == "bad_request in limit"
   })
 }
 
