@@ -1,9 +1,7 @@
 // Who may do what. Everyone who's signed in shares all the records, so a role is all that matters.
 import server/http
 import server/members { Member }
-import server/saved_state { Tx }
 import server/verbs
-import ./refusal { Refusal }
 
 // Each role may do all that the lower ones may. An owner is an account that was named at startup.
 // Staff may only change or remove a member of a lower rank than their own.
@@ -32,9 +30,3 @@ pub fn rank_for_new_owner(everyone: [Member]) -> Int {
 
 pub type Editor = verbs.HasRole<Text, 1>
 pub type Administrator = http.Staff<Text>
-
-// A handler's caller type turns others away before its inputs are read. This tests the role again
-// inside the change, which is where the proof of `State.rules` can see it.
-pub fn permit(tx: Tx, least: Role) {
-  if tx.role < least.rank { fail Refusal(:forbidden, "this needs the role {least.name}") }
-}

@@ -9,7 +9,7 @@ import ./names { FieldId, RecordId }
 import ./paging { Page, PageQuery }
 import ./recalculation { Outcome }
 import ./records
-import ./refusal { Refusal, answer, answer_edit, bad_parameter }
+import ./refusal { Refusal, answer, bad_parameter }
 import ./saving
 import ./schema
 import ./state { database, Change, Entry, State }
@@ -98,21 +98,19 @@ fn Edited.of(record: RecordId, outcome: Outcome) -> Edited {
 fn entry_for(tx: Tx) -> Entry { Entry { by: tx.user_id, at: tx.now } }
 
 fn create(editor: Editor, request: Request, type_name: Str, sent: Sent) -> Response {
-  saving.write(request, editor.caller, (saved, tx) => answer_edit(edit saved, state => {
-    access.permit(tx, :editor)
+  saving.as_editor(request, editor, (state, tx) => {
     record = RecordId { type_name, id: tx.new_id() }
     values = sent.read(state, type_name)
     http.json_of(201, Edited.of(record, records.create(edit state, record, values, entry_for(tx))))
-  }))
+  })
 }
 
 fn update(editor: Editor, request: Request, type_name: Str, id: Str, sent: Sent) -> Response {
   record = RecordId { type_name, id }
-  saving.write(request, editor.caller, (saved, tx) => answer_edit(edit saved, state => {
-    access.permit(tx, :editor)
+  saving.as_editor(request, editor, (state, tx) => {
     values = sent.read(state, type_name)
     http.json_of(200, Edited.of(record, records.update(edit state, record, values, entry_for(tx))))
-  }))
+  })
 }
 
 data Along { links: Text? = none }
@@ -152,13 +150,12 @@ data Deleted is Json { edited: format.Flat<Edited>, deleted: List<RecordIdView>?
 
 fn delete(editor: Editor, request: Request, type_name: Str, id: Str, along: Along) -> Response {
   record = RecordId { type_name, id }
-  saving.write(request, editor.caller, (saved, tx) => answer_edit(edit saved, state => {
-    access.permit(tx, :editor)
+  saving.as_editor(request, editor, (state, _) => {
     records.check_exists(state, record)  // A 404 comes before any fault in `with`.
     deletion = records.delete(edit state, record, along.read(state, type_name))
     http.json_of(200, Deleted {
       edited: format.Flat(Edited.of(record, deletion.outcome)),
       deleted: along.links.map(_ => deletion.deleted.map(RecordIdView.of)),
     })
-  }))
+  })
 }

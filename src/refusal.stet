@@ -2,7 +2,6 @@
 // because it's sent to them and never logged.
 import json { Json }
 import server/http { Response }
-import ./state { State }
 
 pub table Reason | status: u16 {
   forbidden      | 403
@@ -38,17 +37,4 @@ pub fn answer(handle: fn() -> Response fails Refusal) -> Response {
   handle() catch refusal { refusal.response() }
 }
 
-// The same for a change, whose edits are undone if it's refused. The store would discard them too,
-// but the proof of `State.rules` covers them. The copy shares its rows with the original.
-pub fn answer_edit(
-  edit state: State,
-  handle: fn(edit State) -> Response fails Refusal,
-) -> Response {
-  original = copy state
-  handle(edit state) catch refusal {
-    state = original
-    refusal.response()
-  }
-}
-
-fn Refusal.response(self) -> Response { http.json(@reason.status, json.encode(self)) }
+pub fn Refusal.response(self) -> Response { http.json(@reason.status, json.encode(self)) }

@@ -5,7 +5,7 @@ import server/verbs { Verbs }
 import ./access { Administrator }
 import ./names { FieldId, Name }
 import ./paging { Page, PageQuery }
-import ./refusal { Refusal, answer, answer_edit }
+import ./refusal { Refusal, answer }
 import ./saving
 import ./schema
 import ./state { database, Field, State }
@@ -75,11 +75,10 @@ fn show_type(_: SignedIn<Text>, request: Request, type_name: Str) -> Response {
 data NewType is Json { name: Name }
 
 fn add_type(caller: Administrator, request: Request, new: NewType) -> Response {
-  saving.write(request, caller, (saved, tx) => answer_edit(edit saved, state => {
-    access.permit(tx, :administrator)
+  saving.as_administrator(request, caller, (state, _) => {
     schema.add_type(edit state, new.name)
     Created(TypeView.of(state, new.name)).respond()
-  }))
+  })
 }
 
 // How many values a definition changed and worked out, in its own field and in those that read it.
@@ -92,8 +91,7 @@ fn define_field(
   field: Str,
   definition: Definition,
 ) -> Response {
-  saving.write(request, caller, (saved, tx) => answer_edit(edit saved, state => {
-    access.permit(tx, :administrator)
+  saving.as_administrator(request, caller, (state, _) => {
     name = Name.of(field) else fail Refusal(:bad_definition, "a formula couldn't spell that name")
     (id, kind) = (FieldId { type_name, name }, definition.field_kind())
     if definition.formula is some(source) {
@@ -103,21 +101,19 @@ fn define_field(
       schema.define_plain(edit state, id, kind)
       http.json_of(200, Defined {})
     }
-  }))
+  })
 }
 
 fn delete_field(caller: Administrator, request: Request, type_name: Str, field: Str) -> Response {
-  saving.write(request, caller, (saved, tx) => answer_edit(edit saved, state => {
-    access.permit(tx, :administrator)
+  saving.as_administrator(request, caller, (state, _) => {
     schema.delete_field(edit state, FieldId { type_name, name: field })
     http.empty(204)
-  }))
+  })
 }
 
 fn delete_type(caller: Administrator, request: Request, type_name: Str) -> Response {
-  saving.write(request, caller, (saved, tx) => answer_edit(edit saved, state => {
-    access.permit(tx, :administrator)
+  saving.as_administrator(request, caller, (state, _) => {
     schema.delete_type(edit state, type_name)
     http.empty(204)
-  }))
+  })
 }
