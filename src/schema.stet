@@ -2,6 +2,7 @@
 // so its caller has to discard that.
 import ./changes { lists_exactly }
 import ./dependencies { same_links_give_same_reads }
+import ./formulas
 import ./freshness {
   has_true_inputs_for, is_sound, is_well_formed, keeps_formulas, kept_formulas_keep_inputs,
   same_inputs_give_same_values, unread_changes_keep_it_sound,
@@ -68,11 +69,7 @@ pub fn define_formula(edit state: State, id: FieldId, kind: Kind, source: Source
   // The field goes in first, so that a formula which names it is shown a loop and not an unknown
   // name.
   state.fields.put(id.key(), Field { kind })
-  expr = syntax.parse(source) catch e { fail bad_formula(source, e.offset, e.message) }
-  typing.check(state, id.type_name, expr, kind) catch e {
-    fail bad_formula(source, e.offset, e.message)
-  }
-
+  expr = formulas.read(source, parsed => typing.check(state, id.type_name, parsed, kind))
   inputs = dependencies.inputs_of(state, id.type_name, expr)
   spec unfinished = state.fields
   spec named = inputs
@@ -94,10 +91,6 @@ pub fn define_formula(edit state: State, id: FieldId, kind: Kind, source: Source
   }
 
   recalculate(edit state, proof_only(old state), [], due: Map.of_pairs([(id, ids)]))
-}
-
-pub fn bad_formula(source: Str, offset: Size, message: Str) -> Refusal {
-  Refusal { reason: :bad_formula, message, position: source.first_bytes(offset).char_count() + 1 }
 }
 
 fn loop_refusal(id: FieldId, fields: [FieldId]) -> Refusal {

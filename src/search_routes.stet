@@ -4,6 +4,7 @@ import format
 import json { Json, RawJson }
 import server/http { Request, Response, SignedIn }
 import server/verbs { Verbs }
+import ./formulas
 import ./names { FieldId, RecordId }
 import ./paging { Page, PageSize }
 import ./ranking { Direction, Position }
@@ -12,7 +13,7 @@ import ./refusal { Refusal, answer, bad_parameter }
 import ./schema
 import ./search { Linked, Search }
 import ./state { database, State }
-import ./syntax { Expr, Source }
+import ./syntax { Expr }
 import ./typing { Mismatch }
 import ./value_json
 
@@ -71,19 +72,10 @@ fn read_linked(state: State, type_name: Str, sent: Str) -> Linked {
   Linked { links, id }
 }
 
+// Reads the formula in the parameter `name`, which a refusal then names.
 fn read_formula(name: Str, sent: Text?, check: fn(Expr) fails Mismatch) -> Expr? {
   source = try sent
-  if Source.of(source) is none {
-    fail bad_formula(name, source, 0, "this formula is too long")
-  }
-
-  expr = syntax.parse(source) catch e { fail bad_formula(name, source, e.offset, e.message) }
-  check(expr) catch e { fail bad_formula(name, source, e.offset, e.message) }
-  expr
-}
-
-fn bad_formula(name: Str, source: Str, offset: Size, message: Str) -> Refusal {
-  Refusal { ..schema.bad_formula(source, offset, message), field: name }
+  formulas.read(source, check) catch fault { fail Refusal { ..fault, field: name } }
 }
 
 // What a search's `next` is good for. `sort` is the formula as it was written.
