@@ -5,7 +5,7 @@ import ./value { Value }
 
 pub type Direction = ascending | descending
 
-// A record's place in the order. It's still a place once the record has changed or gone.
+// Where a record comes in the order. It's still a position once the record has changed or gone.
 pub data Position { sort_value: Value, id: Text }
 pub Position is Bytes { is_saved = false }
 

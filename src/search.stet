@@ -30,9 +30,9 @@ pub data Found { first: List<Position>, count: Int, undecided: Int, sum: Value? 
 // Finds the first `wanted` matches that come after `from`.
 pub fn Search.run(self, state: State, from: Position?, wanted: Size) -> Found {
   spec kept = @candidates(state)
-  claim @is_page(state, kept, from, wanted, result.first)
-  claim result.count == kept.count(record => @outcome(state, record) is :boolean(true))
-  claim result.undecided == kept.count(record => @outcome(state, record) is :error(_))
+  claim @are_first_matches(state, kept, from, wanted, result.first)
+  claim result.count == kept.count(record => @expected_verdict(state, record) is :boolean(true))
+  claim result.undecided == kept.count(record => @expected_verdict(state, record) is :error(_))
   claim if @term is some(term) {
     result.sum == total(kept.map(record => @share(state, record, term)))
   }
@@ -59,21 +59,21 @@ fn Search.first_matches(
   wanted: Size,
 ) -> List<Position> {
   proved require is_by_id(records)
-  proved require verdicts == records.map(record => @outcome(state, record))
-  claim @is_page(state, records, from, wanted, result)
+  proved require verdicts == records.map(record => @expected_verdict(state, record))
+  claim @are_first_matches(state, records, from, wanted, result)
 
   var first = List<Position>()
   for at, record in records {
-    // Only records that are due are kept, and one is only dropped for others that come before it.
+    // Only matches after `from` are kept, and one is only dropped for others that come before it.
     invariant every kept in first {
       any i in 0..at {
-        @is_due(state, records[i], from) and kept == @place(state, records[i])
+        @is_match_after(state, records[i], from) and kept == @expected_position(state, records[i])
       }
     }
 
     invariant every i in 0..at {
-      if @is_due(state, records[i], from) {
-        @direction.has_its_turn(@place(state, records[i]), first, wanted)
+      if @is_match_after(state, records[i], from) {
+        @direction.has_its_turn(@expected_position(state, records[i]), first, wanted)
       }
     }
 
@@ -88,7 +88,7 @@ fn Search.first_matches(
 
 // As in a rollup, the first error is the result, whether it's the filter's or the term's.
 fn Search.add_up(self, state: State, records: [RecordId], verdicts: [Value], term: Expr) -> Value {
-  proved require verdicts == records.map(record => @outcome(state, record))
+  proved require verdicts == records.map(record => @expected_verdict(state, record))
   spec parts = records.map(record => @share(state, record, term))
   claim result == total(parts)
 
@@ -113,7 +113,7 @@ fn Search.add_up(self, state: State, records: [RecordId], verdicts: [Value], ter
 // Returns the records that the filter is tried on.
 fn Search.candidates(self, state: State) -> List<RecordId> {
   claim is_by_id(result)
-  claim every record: RecordId { result.has(record) == @keeps(state, record) }
+  claim every record: RecordId { result.has(record) == @is_candidate(state, record) }
 
   ids = if @linked is some(linked) { linked.ids(state) } else { all_ids(state, @type_name) }
   ids.map(id => RecordId { type_name: @type_name, id })
@@ -177,14 +177,14 @@ fn children_of(state: State, parents: Set<Text>, link: FieldId) -> Set<Text> {
 }
 
 fn Search.verdict(self, state: State, record: RecordId) -> Value {
-  claim result == @outcome(state, record)
+  claim result == @expected_verdict(state, record)
 
   if @filter is some(filter) { evaluate(state, record, filter) } else { :boolean(true) }
 }
 
 // With no `sort`, all records tie.
 fn Search.position(self, state: State, record: RecordId) -> Position {
-  claim result == @place(state, record)
+  claim result == @expected_position(state, record)
 
   sort_value: Value = if @sort is some(sort) { evaluate(state, record, sort) } else { :blank }
   Position { sort_value, id: record.id }
