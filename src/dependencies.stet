@@ -1,10 +1,10 @@
 // What a formula reads, and so which records a change can affect. No dependencies between records
 // are stored, so none can go stale: they're found by walking the links backward from a change.
 import ./changes { covers, covers_all }
-import ./meaning { at_end, meaning, share, shares }
+import ./meaning { at_end, meaning, share }
 import ./names { AnyName, FieldId, Place, RecordId }
 import ./state { Change, Fields, State, target_of }
-import ./syntax { Expr, FieldPath, Rollup }
+import ./syntax { Expr, FieldPath }
 
 part proofs/dependencies
 

@@ -4,7 +4,7 @@ import ./dependencies {
 }
 import ./meaning { meaning }
 import ./names { FieldId, Place }
-import ./ordering { has_no_loop, is_good_order, is_loop }
+import ./ordering { has_no_loop, is_good_order }
 import ./state { State }
 
 // With no loop, only one set of computed values is fresh, which is that of a full recalculation.

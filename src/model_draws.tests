@@ -1,7 +1,7 @@
 // Draws values and formulas for the model.
 import random { Rng }
 import ./model { Model, Term, formula_fields, plain_fields, target_of, types }
-import ./model_functions { Datum, Function, Sort, functions, samples, whole }
+import ./model_functions { Datum, Sort, functions, samples, whole }
 
 pub fn pick<T: Copy + Owned>(edit rng: Rng, choices: [T]) -> T { choices[rng.below(choices.size)] }
 

@@ -6,7 +6,7 @@ import server/saved_state { Tx }
 import server/verbs { Verbs }
 import ./access { Editor }
 import ./names { FieldId, RecordId }
-import ./paging { Page, PageQuery }
+import ./paging { PageQuery }
 import ./recalculation { Outcome }
 import ./records
 import ./refusal { Refusal, answer, bad_parameter }

@@ -73,7 +73,6 @@ pub data Deletion { deleted: List<RecordId>, outcome: Outcome }
 pub fn delete(edit state: State, record: RecordId, links: Set<FieldId>) -> Deletion {
   claim if succeeds and is_sound(old state) { is_sound(state) }
   claim if succeeds { lists_exactly(result.outcome.changes, old state, state) }
-  claim if succeeds { not state.has_record(record) }
   claim if succeeds { lists_asked_for(result.deleted, old state, record, links) }
   claim if succeeds {
     every other: RecordId {

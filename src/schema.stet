@@ -8,7 +8,7 @@ import ./freshness {
   same_inputs_give_same_values, unread_changes_keep_it_sound,
 }
 import ./names { FieldId, Place }
-import ./ordering { has_no_loop, is_loop, loop_through }
+import ./ordering { is_loop, loop_through }
 import ./recalculation { Outcome, recalculate }
 import ./refusal { Refusal }
 import ./state { Field, Formula, RecordType, State }

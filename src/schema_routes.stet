@@ -4,7 +4,7 @@ import server/http { Created, Reply, Request, Response, SignedIn }
 import server/verbs { Verbs }
 import ./access { Administrator }
 import ./names { FieldId, Name }
-import ./paging { Page, PageQuery }
+import ./paging { PageQuery }
 import ./refusal { Refusal, answer }
 import ./saving
 import ./schema
