@@ -3,11 +3,14 @@ import server/http
 import server/members { Member }
 import server/verbs
 
+// `Editor` needs this in its type, where only a plain constant can go, and not a table's column.
+const editor_rank = 1
+
 // Each role may do all that the lower ones may. An owner is an account that was named at startup.
 // Staff may only change or remove a member of a lower rank than their own.
 pub table Role  | rank: Int {
   viewer        | 0
-  editor        | 1
+  editor        | editor_rank
   administrator | 2
   owner         | 3
 }
@@ -28,5 +31,5 @@ pub fn rank_for_new_owner(everyone: [Member]) -> Int {
   rank
 }
 
-pub type Editor = verbs.HasRole<Text, 1>
+pub type Editor = verbs.HasRole<Text, editor_rank>
 pub type Administrator = http.Staff<Text>

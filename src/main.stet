@@ -12,8 +12,8 @@ import server/saved_state
 import ./access { Role }
 import ./accounts
 import ./explanation_routes
+import ./quotas
 import ./record_routes
-import ./saving
 import ./schema_routes
 import ./search_routes
 import ./state { database }
@@ -26,7 +26,7 @@ const recalculating = http.Options { cpu: 20s, time_limit: 60s, memory: 1 << 30,
 
 const store_options = saved_state.Options {
   max_change_bytes: 256 << 20,
-  max_idempotency_keys_per_caller: saving.max_keys,
+  max_idempotency_keys_per_caller: quotas.keys_per_member.most,
 }
 
 fn add_routes(edit router: http.Router<Text>) {

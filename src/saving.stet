@@ -3,11 +3,9 @@ import error { Error }
 import server/http { Request, Response }
 import server/saved_state { Author, Edit, Tx }
 import ./access { Administrator, Editor, Role }
+import ./quotas
 import ./refusal { Refusal }
 import ./state { database, State }
-
-// How many idempotency keys a member may use in a day, which is how long the store keeps one.
-pub const max_keys = 100_000
 
 pub inline fn write(request: Request, by: any Author, change: Edit<State, Response>) -> Response {
   database.write(request, by, change) catch failure { fail explain(failure) }
@@ -47,12 +45,7 @@ inline fn answer_edit(edit state: State, edit tx: Tx, least: Role, change: Table
 
 fn explain(take failure: Error) -> Error {
   if failure.status == 429 and failure.server_kind() is :too_many_keys {
-    out_of_keys = error.new(
-      429,
-      "a member may use 100,000 idempotency keys in a day, and you have used them all. Nothing was saved",
-      code: "too_many",
-    )
-
+    out_of_keys = error.new(429, "{quotas.keys_per_member.message}", code: "too_many")
     return error.with_retry_after(out_of_keys, failure.wait())
   }
 

@@ -5,6 +5,7 @@ import ./access { Role }
 import ./evaluation
 import ./freshness { is_sound }
 import ./names { AnyName, FieldId, Place, RecordId }
+import ./quotas
 import ./syntax { Expr, Source }
 import ./value { Kind, Value }
 

@@ -123,12 +123,12 @@ fn targets_stay(before: State, after: State) -> Bool {
 }
 
 fn guard_quotas(before: State, after: State, edit tx: Tx) {
-  few_types = after.types.size() <= 200
-  tx.guard_rule("the quota of types", few_types, message: "There can be at most 200 types.")
+  few_types = after.types.size() <= quotas.types.most
+  tx.guard_rule("the quota of types", few_types, message: quotas.types.message)
 
   few_fields = after.fields.all_changes(before.fields, ((type_name, _), _, _) => {
-    after.fields.count_under(type_name) <= 200
+    after.fields.count_under(type_name) <= quotas.fields_per_type.most
   })
 
-  tx.guard_rule("the quota of fields", few_fields, message: "A type can have at most 200 fields.")
+  tx.guard_rule("the quota of fields", few_fields, message: quotas.fields_per_type.message)
 }
