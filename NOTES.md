@@ -42,9 +42,9 @@ None.
 - A new record's changes go from null, and a deleted record's go to null. Sending the value that a field already has, or null for a blank, changes nothing.
 - Of two edits to the same field, the later one wins.
 - A repeat of a write whose reply was over 1 MiB, or over 2,000 bytes once memory is half full, gets 409 `already_done`, and not the list of changes.
-- A `with` has no spaces, even after a comma. A deletion ignores any other parameter.
+- A `with` has no spaces, even after a comma. A record that doesn't exist gets 404 whatever `with` names. A deletion ignores any other parameter.
 
 **Lists and searches**
-- A missing type or record gets 404 before a `from`, a `with`, a formula or a list's unknown parameter is looked at. A search's unknown parameter is refused first.
+- A list or a search of a type that doesn't exist gets 404, whatever its `from` says. So does a list with an unknown parameter, but a search refuses that first.
 - A search refuses an empty parameter other than `from`, one that's sent twice, and a `linked` with nothing after its colon.
 - A search's `sort` has to stay the same letter for letter, but `linked`, `where`, `sum` and `limit` may change between pages. A `from` is refused if its sort value is no longer of the kind that `sort` gives, as after a field is deleted and defined anew.
