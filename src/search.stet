@@ -64,13 +64,14 @@ fn Search.first_matches(
 
   var first = List<Position>()
   for at, record in records {
-    // Only matches after `from` are kept, and one is only dropped for others that come before it.
+    // Only matches after `from` are kept.
     invariant every kept in first {
       any i in 0..at {
         @is_match_after(state, records[i], from) and kept == @expected_position(state, records[i])
       }
     }
 
+    // A match is only dropped for others that come before it.
     invariant every i in 0..at {
       if @is_match_after(state, records[i], from) {
         @direction.has_its_turn(@expected_position(state, records[i]), first, wanted)
