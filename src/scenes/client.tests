@@ -20,11 +20,13 @@ pub fn try_login(name: Str) -> Reply {
 
 pub fn log_in(name: Str) -> TestClient { as_user(name).with_login(try_login(name)) }
 
-// Has the owner add a member, and returns their id.
-pub fn add_member(name: Str, role: Role) -> Text {
+// Returns the new member's id.
+pub fn add_member_by(admin: TestClient, name: Str, role: Role) -> Text {
   member = json.object().put("name", name).put("password", "{name} password").put("role", role.name)
-  log_in("owner").post("/members", member.finish()).text_at("id")
+  admin.post("/members", member.finish()).text_at("id")
 }
+
+pub fn add_member(name: Str, role: Role) -> Text { add_member_by(log_in("owner"), name, role) }
 
 pub fn member_in_role(name: Str, role: Role) -> TestClient {
   _ = add_member(name, role)

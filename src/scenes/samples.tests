@@ -1,7 +1,7 @@
 // The types and records that scenes start from.
 import server/scenarios { Reply, TestClient }
 import ../names { RecordId }
-import ./client { add, define, ids_in, log_in, member_in_role, put_formula, search, values }
+import ./client { add, add_member_by, define, ids_in, log_in, put_formula, search, values }
 
 // Defines customers, their orders and the orders' lines, and returns the owner.
 pub fn open_shop() -> TestClient {
@@ -36,7 +36,9 @@ pub data Shop {
 }
 
 pub fn Shop.new(take owner: TestClient) -> Shop {
-  Shop { owner, editor: member_in_role("ed", :editor), viewer: member_in_role("vi", :viewer) }
+  _ = add_member_by(owner, "ed", :editor)
+  _ = add_member_by(owner, "vi", :viewer)
+  Shop { owner, editor: log_in("ed"), viewer: log_in("vi") }
 }
 
 pub fn Shop.add(edit self, name: Str, type_name: Str, members: Str) {
